@@ -14,7 +14,10 @@ pub data Entry {
   mode: Mode,
 }
 
-pub type Drive { pub readonly entries: List<Entry> = [] }
+// Something that couldn't be read: one name in a folder, or all that the folder holds.
+pub data Gap { folder: Size, name: Text?, reason: Text }
+
+pub type Drive { pub readonly entries: List<Entry> = [], pub gaps: List<Gap> = [] }
   claim is_tree(@entries)
 
 pub spec fn is_tree(entries: [Entry]) -> Bool {
@@ -33,4 +36,17 @@ pub fn Drive.add(edit self, take entry: Entry) -> Size {
 
   @entries.push(entry)
   @entries.size - 1
+}
+
+// Returns the path from the drive's own folder, which is "./". A folder's path ends in a slash.
+pub fn Drive.path(self, index: Size) -> Text {
+  var names = List<Str>(), at = index
+  while @entries[at].parent is some(parent) {
+    names.push(@entries[at].name)
+    at = parent
+  }
+
+  if names.is_empty() { return "./" }
+  names.reverse()
+  names.join("/") + if @entries[index].kind == :folder { "/" } else { "" }
 }

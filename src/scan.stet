@@ -1,0 +1,76 @@
+// Reads a drive's metadata. Only folders are opened, each from the one above it, and the system
+// refuses that for anything else. So a file or a link that's swapped in isn't opened either.
+import file_details
+import io
+import unix
+import ./drive { Drive, Entry, Gap, Kind }
+
+// A folder that's being read. Its remaining names are in reverse order.
+type Visit { index: Size, folder: io.Folder, remaining: List<Text> }
+
+// Fails only if the drive's own folder can't be read. Any other trouble leaves a gap.
+pub fn scan(path: Path) -> Drive {
+  top = io.Folder.open_to_read(path)
+  var drive = Drive.new(), visits = List<Visit>()
+  index = drive.add(entry_of(".", none, file_details.metadata_of(top)))
+  visits.push(begin_visit(index, top))
+  while edit visits.last() is some(visit) {
+    name = visit.remaining.pop() else {
+      _ = visits.pop()
+      continue
+    }
+
+    if examine(edit drive, visit, name) is some(below) { visits.push(below) }
+  }
+
+  drive
+}
+
+fn begin_visit(index: Size, take folder: io.Folder) -> Visit {
+  var remaining = folder.list_names()
+  remaining.reverse()
+  Visit { index, folder, remaining }
+}
+
+// Records one name, unless it has gone since it was listed. Returns a visit if it can be entered.
+fn examine(edit drive: Drive, visit: Visit, name: Str) -> Visit? {
+  found = file_details.metadata_in(visit.folder, name) catch e {
+    drive.gaps.push(Gap { folder: visit.index, name, reason: reason_for(e) })
+    return none
+  }
+
+  metadata = try found
+  index = drive.add(entry_of(name, visit.index, metadata))
+  if metadata.kind != :folder { return none }
+
+  begin_visit(index, open_unless_replaced(visit.folder, name, metadata)) catch e {
+    drive.gaps.push(Gap { folder: index, name: none, reason: reason_for(e) })
+    return none
+  }
+}
+
+// Without this test, one folder's contents could be judged by another's mode.
+fn open_unless_replaced(parent: io.Folder, name: Str, seen: unix.Metadata) -> io.Folder {
+  folder = parent.subfolder(name)
+  if not file_details.metadata_of(folder).is_same_file(seen) { fail parent.error(name, :changed) }
+  folder
+}
+
+fn entry_of(name: Str, parent: Size?, metadata: unix.Metadata) -> Entry {
+  kind: Kind = match metadata.kind {
+    :folder => :folder
+    :link => :link
+    :file | :pipe | :socket | :char_device | :block_device | :unknown => :file
+  }
+
+  Entry { name, parent, kind, group: metadata.group, mode: metadata.mode }
+}
+
+fn reason_for(error: io.Error) -> Text {
+  match error.reason {
+    :denied => "permission denied"
+    :missing | :not_folder | :link | :changed => "it changed during the survey"
+    :too_many => "too many folders are open"
+    else => "the system couldn't read it ({error.reason})"
+  }
+}
