@@ -35,14 +35,14 @@ test "a closed folder is seen from outside, and its contents are a gap" {
   drive = scan("d")
   expect paths_in(drive) == ["./", "a/", "b/", "b/cv"]
   expect drive.entries[1].mode == mode
-  expect drive.gaps == [Gap { folder: 1, name: none, reason: "permission denied" }]
+  expect drive.gaps == [Gap { folder: 1, name: none, reason: "access is denied" }]
 }
 
 test "a name that can't be examined is a gap" {
   Fs.denied = ["d/a/cv"]
   drive = scan("d")
   expect paths_in(drive) == ["./", "a/", "a/x/", "a/x/cv", "b/", "b/cv"]
-  expect drive.gaps == [Gap { folder: 1, name: "cv", reason: "permission denied" }]
+  expect drive.gaps == [Gap { folder: 1, name: "cv", reason: "access is denied" }]
 }
 
 test "whichever call fails, nothing goes missing without a gap" {

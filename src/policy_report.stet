@@ -1,0 +1,62 @@
+// Writes a policy out for people to read.
+import ./drive { Drive, Gap, Kind }
+import ./policy { Policy, Settings }
+import ./wording { octal, quoted, row, section }
+
+pub fn policy_text(drive: Drive, policy: Policy) -> Text {
+  unread = Set.of(drive.gaps.filter(gap => gap.name is none).map(gap => gap.folder))
+  var branches = "", exceptions = ""
+  for index, entry in drive.entries {
+    rule = policy.rules[index] else continue
+    inherited = if entry.parent is some(parent) { policy.in_force[parent] } else { Settings {} }
+    var text = describe_rule(rule, inherited, entry.kind)
+    if unread.has(index) { text.add(", for this folder only") }
+    edit list = if entry.kind == :folder { branches } else { exceptions }
+    list.add(row(quoted(drive.path(index)), text))
+  }
+
+  section(
+    "POLICY",
+    "Each rule holds for its folder and all that's below it, until another rule overrides it.",
+    branches,
+  ) + section("EXCEPTIONS", "Each of these rules is needed for just one file.", exceptions)
+}
+
+fn describe_rule(rule: Settings, inherited: Settings, kind: Kind) -> Text {
+  var parts = List<Text>()
+  if rule.group is some(group) {
+    parts.push(describe_change("group", "{group}", inherited.group.map(other => "{other}")))
+  }
+
+  if rule.folder_mode is some(mode) {
+    parts.push(describe_change("folders", octal(mode), inherited.folder_mode.map(octal)))
+  }
+
+  if rule.file_mode is some(mode) {
+    label = if kind == :folder { "files" } else { "mode" }
+    parts.push(describe_change(label, octal(mode), inherited.file_mode.map(octal)))
+  }
+
+  parts.join(", ")
+}
+
+fn describe_change(label: Str, value: Str, replaced: Text?) -> Text {
+  if replaced is some(other) { "{label} {value} (not {other})" } else { "{label} {value}" }
+}
+
+pub fn gaps_text(drive: Drive) -> Text {
+  section(
+    "UNKNOWN",
+    "These couldn't be read. No rule covers them, and they may hold exposed applications.",
+    drive.gaps.map(gap => describe_gap(drive, gap)).join(""),
+  )
+}
+
+fn describe_gap(drive: Drive, gap: Gap) -> Text {
+  folder = drive.path(gap.folder)
+  if gap.name is some(name) {
+    row(quoted(folder + name), gap.reason)
+  } else {
+    row(quoted(folder), "all that it holds: {gap.reason}")
+  }
+}
