@@ -1,17 +1,22 @@
-// permission-survey DRIVE
+// permission-survey [OPTIONS] DRIVE
 //
 // Reads the metadata of a hiring drive, and prints the report.
 import cli
 import io
 import ./drive { Drive }
+import ./groups { GroupNames }
+import ./legend
 import ./policy { Policy }
 import ./policy_report
 import ./scan
 
 // Finds the fewest rules that describe a hiring drive's groups and modes.
-data Options { drive: cli.File }
+data Options {
+  drive: cli.File,
+  groups: cli.File?,  // read the groups' names from FILE, and not from /etc/group
+}
 
-Options is cli.Cli { drive as "DRIVE" }
+Options is cli.Cli { drive as "DRIVE", groups as "--groups FILE" }
 
 table Outcome | exit_code: u8 {
   clear       | 0
@@ -30,13 +35,25 @@ fn summary(drive: Drive, policy: Policy) -> Text {
   text
 }
 
+fn read_group_names(file: Path?) -> GroupNames {
+  contents = if file is some(path) {
+    io.read(path)
+  } else {
+    io.read("/etc/group") catch io.Error { reason: :missing, .. } { [] }
+  }
+
+  GroupNames.parse(contents.utf8_lossy())
+}
+
 fn survey(options: Options) -> Outcome {
+  names = read_group_names(options.groups?.path())
   drive = scan.scan(options.drive.path())
   rules = policy.infer(drive)
   io.with_stdout(print => {
     print(summary(drive, rules))
     print(policy_report.gaps_text(drive))
-    print(policy_report.policy_text(drive, rules))
+    print(policy_report.policy_text(drive, rules, names))
+    print(legend.legend_text(rules))
   })
 
   if drive.gaps.is_empty() { :clear } else { :incomplete }

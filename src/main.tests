@@ -1,11 +1,11 @@
 // These tests run the real main on a simulated machine.
 import file_details
-import server/scenarios { CommandResult, main_host, run_command, start_command }
+import server/scenarios { CommandResult, main_host, run_command, start_command, write_file }
 import ./samples { drive_of }
 
 // Runs a test's commands on a machine whose folder d holds these entries (see `drive_of`).
 fn with_drive(lines: [Text], scene: fn()) {
-  scenarios.run(main, autostart: false, () => {
+  scenarios.run(main, autostart: false, files: [("/etc/group", "hr:x:7:\n")], () => {
     main_host().run_function(() => create(drive_of(lines)))
     scene()
   })
@@ -44,13 +44,22 @@ test "the policy has the branches, and then the exceptions" with scenarios {
         POLICY
         Each rule holds for its folder and all that's below it, until another rule overrides it.
 
-          ./                                    group 7, folders 2750, files 0640
+          ./                                    group hr, folders 2750, files 0640
           offers/                               folders 2700 (not 2750), files 0600 (not 0640)
 
         EXCEPTIONS
         Each of these rules is needed for just one file.
 
-          c                                     group 8 (not 7), mode 0644 (not 0640)
+          c                                     group 8 (not hr), mode 0644 (not 0640)
+
+        MODES
+        What each mode lets its owner, its group and all others do.
+
+          folders 2700  owner: list, enter, add, remove; group: nothing; others: nothing; new entries get the folder's group
+          folders 2750  owner: list, enter, add, remove; group: list, enter; others: nothing; new entries get the folder's group
+          files 0600    owner: read, change; group: nothing; others: nothing
+          files 0640    owner: read, change; group: read; others: nothing
+          files 0644    owner: read, change; group: read; others: read
 
         """,
     }
@@ -73,11 +82,26 @@ test "an unreadable branch is named, and gets no rule for what it holds" with sc
         POLICY
         Each rule holds for its folder and all that's below it, until another rule overrides it.
 
-          ./                                    group 7, folders 0750, files 0640
+          ./                                    group hr, folders 0750, files 0640
           locked/                               folders 0000 (not 0750), for this folder only
+
+        MODES
+        What each mode lets its owner, its group and all others do.
+
+          folders 0000  owner: nothing; group: nothing; others: nothing
+          folders 0750  owner: list, enter, add, remove; group: list, enter; others: nothing
+          files 0640    owner: read, change; group: read; others: nothing
 
         """,
     }
+  })
+}
+
+test "the groups' names can come from another file, which has to exist" with scenarios {
+  with_drive(["./ 750 7"], () => {
+    write_file("names", "personnel:x:7:\n")
+    expect run_command("d --groups names").stdout.contains("group personnel, folders 0750\n")
+    expect run_command("d --groups missing").exit_code == 2
   })
 }
 

@@ -1,15 +1,16 @@
 // Writes a policy out for people to read.
 import ./drive { Drive, Gap, Kind }
+import ./groups { GroupNames }
 import ./policy { Policy, Settings }
 import ./wording { octal, quoted, row, section }
 
-pub fn policy_text(drive: Drive, policy: Policy) -> Text {
+pub fn policy_text(drive: Drive, policy: Policy, names: GroupNames) -> Text {
   unread = Set.of(drive.gaps.filter(gap => gap.name is none).map(gap => gap.folder))
   var branches = "", exceptions = ""
   for index, entry in drive.entries {
     rule = policy.rules[index] else continue
     inherited = if entry.parent is some(parent) { policy.in_force[parent] } else { Settings {} }
-    var text = describe_rule(rule, inherited, entry.kind)
+    var text = describe_rule(rule, inherited, entry.kind, names)
     if unread.has(index) { text.add(", for this folder only") }
     edit list = if entry.kind == :folder { branches } else { exceptions }
     list.add(row(quoted(drive.path(index)), text))
@@ -22,10 +23,11 @@ pub fn policy_text(drive: Drive, policy: Policy) -> Text {
   ) + section("EXCEPTIONS", "Each of these rules is needed for just one file.", exceptions)
 }
 
-fn describe_rule(rule: Settings, inherited: Settings, kind: Kind) -> Text {
+fn describe_rule(rule: Settings, inherited: Settings, kind: Kind, names: GroupNames) -> Text {
   var parts = List<Text>()
   if rule.group is some(group) {
-    parts.push(describe_change("group", "{group}", inherited.group.map(other => "{other}")))
+    replaced = inherited.group.map(other => names.name(other))
+    parts.push(describe_change("group", names.name(group), replaced))
   }
 
   if rule.folder_mode is some(mode) {

@@ -21,10 +21,8 @@ pub fn quoted(name: Str) -> Text {
 
 pub fn octal(mode: Mode) -> Text { mode.to_radix(8, 4) }
 
-const label_width = 36
-
 // An indented line with two columns. A long label pushes the second one along.
-pub fn row(label: Str, text: Str) -> Text {
+pub fn row(label: Str, text: Str, label_width: Int = 36) -> Text {
   padding = " ".repeat(max(label_width - unicode.display_width(label), 0))
   "  {label}{padding}  {text}\n"
 }
