@@ -31,6 +31,24 @@ pub fn drive_of(lines: [Text]) -> Drive {
   drive
 }
 
+// Builds a drive with these files, and the folders that they need. All are in group 1, and the
+// modes are 0755 for the top, 0750 for other folders and 0640 for files, but for the lines in
+// `changes`.
+pub fn drive_with_files(paths: [Text], changes: [Text] = []) -> Drive {
+  var lines = Map<Text, Text>()
+  lines["./"] = "./ 755 1"
+  for path in paths {
+    for at, byte in path.bytes {
+      if byte == '/' { lines[path[..at + 1]] = "{path[..at + 1]} 750 1" }
+    }
+
+    lines[path] = "{path} 640 1"
+  }
+
+  for line in changes { lines[line.cut(' ').0] = line }
+  drive_of(lines.values())
+}
+
 pub type Choice = Int where 0 <= it <= 2
 
 // One entry of a generated drive. It has few values, so that entries often agree.
