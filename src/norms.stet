@@ -1,0 +1,103 @@
+// How most other stores protect the documents in a branch. Each store has one vote, however many
+// documents it has, so a big careless store can't make itself the norm.
+import ./access { Audience }
+import ./drive { Group }
+import ./matching { Matches, Placement }
+
+// A limit on who has access, strongest first. `store_group` lets stores that each have a group of
+// their own be compared.
+pub type Protection = owner_only | store_group | group(Group) | some_group
+
+// Whether everyone in the audience is within the limit, in a store that has this group of its own.
+pub fn Protection.is_kept_by(self, audience: Audience, own_group: Group?) -> Bool {
+  audience.is_nobody or match self {
+    :owner_only => false
+    :store_group => own_group is some(group) and audience.inside.has(group)
+    :group(group) => audience.inside.has(group)
+    :some_group => not audience.inside.is_empty()
+  }
+}
+
+fn Protection.weakness(self) -> Int {
+  match self {
+    :owner_only => 0
+    :store_group => 1
+    :group(_) => 2
+    :some_group => 3
+  }
+}
+
+// `owner_only` implies all the others, so it stands alone.
+fn protections_of(audience: Audience, own_group: Group?) -> List<Protection> {
+  if audience.is_nobody { return [:owner_only] }
+  var found = List<Protection>()
+  for group in audience.inside {
+    found.push(if group == own_group { :store_group } else { :group(group) })
+  }
+
+  if not found.is_empty() { found.push(:some_group) }
+  found
+}
+
+// Counts the protections that some voters have. The voters are documents, or stores.
+type Tally { voters: Int = 0, counts: Map<Protection, Int> = Map() }
+
+fn Tally.add(edit self, vote: [Protection]) {
+  @voters += 1
+  for protection in vote { @counts.increment(protection) }
+}
+
+fn Tally.merge(edit self, other: Tally) {
+  @voters += other.voters
+  for protection, count in other.counts { @counts.get_or_insert(protection, 0) += count }
+}
+
+fn Tally.count(self, protection: Protection) -> Int { @counts.get(protection) else 0 }
+
+// Returns what more than half of the voters have, strongest first, leaving out one vote if given.
+fn Tally.majority(self, without: [Protection]? = none) -> List<Protection> {
+  voters = if without is none { @voters } else { @voters - 1 }
+  left_out = without else []
+  closed = @count(:owner_only) - left_out.count(each => each == :owner_only)
+  if closed * 2 > voters { return [:owner_only] }
+
+  var found = List<Protection>()
+  for protection, count in @counts {
+    holders = closed + count - left_out.count(each => each == protection)
+    if protection != :owner_only and holders * 2 > voters { found.push(protection) }
+  }
+
+  found.sorted_by(protection => protection.weakness())
+}
+
+// Returns, for each part, the protections that most other stores have in that branch.
+pub fn find_norms(
+  matches: Matches,
+  audience_of: fn(Placement) -> Audience,
+) -> List<List<Protection>> {
+  votes = store_votes(matches, audience_of)
+  var tallies = List.filled(matches.branch_count, Tally {})
+  for index, part in matches.parts { tallies[part.branch].add(votes[index]) }
+  List.filled_by(votes.size, index => {
+    tallies[matches.parts[index].branch].majority(without: votes[index])
+  })
+}
+
+// A part votes for what most of its documents have. The matched parts below it count only if it has
+// no documents of its own, since they may be kept differently on purpose.
+fn store_votes(matches: Matches, audience_of: fn(Placement) -> Audience) -> List<List<Protection>> {
+  var tallies = List.filled(matches.parts.size, Tally {})
+  for placement in matches.placements {
+    store = matches.stores[matches.parts[placement.part].store]
+    tallies[placement.part].add(protections_of(audience_of(placement), store.own_group))
+  }
+
+  has_own = tallies.map(tally => tally.voters > 0)
+  for index, part in reverse matches.parts {
+    if part.parent is some(parent) and not has_own[parent] {
+      tallies.edit_two(parent, index, (above, below) => above.merge(below))
+    }
+  }
+
+  tallies.map(tally => tally.majority())
+}
