@@ -3,36 +3,35 @@
 // Reads the metadata of a hiring drive, and prints the report.
 import cli
 import io
-import ./drive { Drive }
+import ./exposure
+import ./exposure_report
 import ./groups { GroupNames }
 import ./legend
-import ./policy { Policy }
+import ./matching
+import ./places
+import ./policy
 import ./policy_report
 import ./scan
+import ./summary
 
-// Finds the fewest rules that describe a hiring drive's groups and modes.
+type Depth = Int where it >= 1, "has to be at least 1"
+
+// Finds the fewest rules that describe a hiring drive's groups and modes, and the places where
+// applications are more exposed than at other stores.
 data Options {
   drive: cli.File,
-  groups: cli.File?,  // read the groups' names from FILE, and not from /etc/group
+  groups: cli.File?,       // read the groups' names from FILE, and not from /etc/group
+  store_depth: Depth = 1,  // the stores' folders are N levels below DRIVE
+  all: Bool,               // name every exposed document, and not just three for each place
 }
 
 Options is cli.Cli { drive as "DRIVE", groups as "--groups FILE" }
 
 table Outcome | exit_code: u8 {
   clear       | 0
+  exposed     | 1
   failed      | 2
   incomplete  | 3
-}
-
-fn summary(drive: Drive, policy: Policy) -> Text {
-  entries = drive.entries.size.with_noun("entry", "entries")
-  rules = policy.rules.count(rule => rule is not none).with_noun("rule")
-  var text = "Surveyed {entries}. The policy has {rules}.\n"
-  if not drive.gaps.is_empty() {
-    text.add("The survey is incomplete: {drive.gaps.size.with_noun("place")} couldn't be read.\n")
-  }
-
-  text
 }
 
 fn read_group_names(file: Path?) -> GroupNames {
@@ -49,14 +48,18 @@ fn survey(options: Options) -> Outcome {
   names = read_group_names(options.groups?.path())
   drive = scan.scan(options.drive.path())
   rules = policy.infer(drive)
+  matches = matching.match_stores(drive, options.store_depth)
+  exposed = places.gather(drive, matches, exposure.find_exposures(drive, matches))
   io.with_stdout(print => {
-    print(summary(drive, rules))
+    print(summary.summary_text(drive, rules, matches, exposed))
     print(policy_report.gaps_text(drive))
+    print(exposure_report.places_text(drive, exposed, names, lists_all: options.all))
     print(policy_report.policy_text(drive, rules, names))
     print(legend.legend_text(rules))
   })
 
-  if drive.gaps.is_empty() { :clear } else { :incomplete }
+  if not drive.gaps.is_empty() { return :incomplete }
+  if exposed.all(place => place.urgency == :behind) { :clear } else { :exposed }
 }
 
 fn main() -> u8 {

@@ -2,6 +2,7 @@
 import file_details
 import server/scenarios { CommandResult, main_host, run_command, start_command, write_file }
 import ./samples { drive_of }
+import ./drive { Drive }
 
 // Runs a test's commands on a machine whose folder d holds these entries (see `drive_of`).
 fn with_drive(lines: [Text], scene: fn()) {
@@ -40,6 +41,8 @@ test "the policy has the branches, and then the exceptions" with scenarios {
     expect run_command("d") == CommandResult {
       stdout: """
         Surveyed 7 entries. The policy has 3 rules.
+        Found 1 store, and compared 0 of 5 documents with those at other stores.
+        Places to look at: 0 reachable, 0 open to anyone, 0 loose behind a closed folder.
 
         POLICY
         Each rule holds for its folder and all that's below it, until another rule overrides it.
@@ -72,6 +75,8 @@ test "an unreadable branch is named, and gets no rule for what it holds" with sc
       exit_code: 3,
       stdout: """
         Surveyed 3 entries. The policy has 2 rules.
+        Found 1 store, and compared 0 of 1 document with those at other stores.
+        Places to look at: 0 reachable, 0 open to anyone, 0 loose behind a closed folder.
         The survey is incomplete: 1 place couldn't be read.
 
         UNKNOWN
@@ -94,6 +99,21 @@ test "an unreadable branch is named, and gets no rule for what it holds" with sc
 
         """,
     }
+  })
+}
+
+test "an exposure sets the exit code, at the depth where the stores are" with scenarios {
+  lines: List<Text> = [
+    "./ 751 7", "east/ 751 7", "east/a/ 750 7", "east/a/1 660 7", "east/b/ 750 7", "east/b/2 640 7",
+  ]
+
+  with_drive(lines, () => {
+    expect run_command("d").exit_code == 0
+    result = run_command("d --store-depth 2")
+    expect result.exit_code == 1
+    expect result.stdout.contains("Found 2 stores, and compared 2 of 2 documents")
+    expect result.stdout.contains("  east/a/1\n    Anyone in hr can change it.")
+    expect run_command("d --store-depth 0").exit_code == 2
   })
 }
 

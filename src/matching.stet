@@ -18,6 +18,11 @@ pub data Matches {
   placements: List<Placement>,
 }
 
+// Returns the number of documents that have another store to be compared with.
+pub fn Matches.compared_count(self) -> Int {
+  if @parts.count(part => part.parent is none) < 2 { 0 } else { @placements.size }
+}
+
 // A path below the stores' folders, and the number of stores that have documents there.
 type Branch { parent: Size?, store_count: Int = 0 }
 
