@@ -12,12 +12,17 @@ pub data Entry {
   kind: Kind,
   group: Group,
   mode: Mode,
+  has_other_names: Bool = false,  // it's a file with several hard links
 }
 
 // Something that couldn't be read: one name in a folder, or all that the folder holds.
 pub data Gap { folder: Size, name: Text?, reason: Text }
 
-pub type Drive { pub readonly entries: List<Entry> = [], pub gaps: List<Gap> = [] }
+pub type Drive {
+  pub readonly entries: List<Entry> = [],
+  pub gaps: List<Gap> = [],
+  pub acl_folders: Set<Size> = Set(),  // those that have an access control list, or may have
+}
   claim is_tree(@entries)
 
 pub spec fn is_tree(entries: [Entry]) -> Bool {

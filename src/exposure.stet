@@ -7,9 +7,12 @@ import ./norms { Protection, find_norms }
 pub type Verdict =
   | reachable(lacks: Protection)  // more people have access than at most other stores
   | behind(folder: Size)          // the mode is looser than theirs, but this folder makes up for it
+  | unsure(Doubt)                 // the same, but there may be a way past the folder
   | public                        // it needs no group, though it's no worse than its peers
 
-// For a document that's behind a folder, `audience` is who its mode alone would let in.
+pub type Doubt = other_names | acl(folder: Size)
+
+// For a document that's behind a folder, or may be, `audience` is who its mode alone would let in.
 pub data Finding { way: Way, verdict: Verdict, audience: Audience }
 
 // What most other stores do, both in effect and by the mode alone.
@@ -58,27 +61,44 @@ fn judge(drive: Drive, routes: Routes, document: Size, way: Way, norm: Norm) -> 
 
   by_mode = audience_by_mode(drive.entries[subject], way.right)
   lacks = try first_lacking(norm.by_mode, by_mode, norm.own_group)
-  folder = closing_folder(drive, subject, by_mode, lacks, norm.own_group)
+  folder = closing_folder(drive, subject, by_mode, lacks, norm.own_group, heeds_acls: false)
     else panic("folders only add protection, so what most modes have is in the real norm too")
 
-  Finding { way, verdict: :behind(folder), audience: by_mode }
+  verdict: Verdict = if drive.entries[subject].has_other_names {
+    :unsure(:other_names)
+  } else if closing_folder(drive, subject, by_mode, lacks, norm.own_group, heeds_acls: true)
+      is some(sure) {
+    :behind(sure)
+  } else {
+    :unsure(:acl(folder))
+  }
+
+  Finding { way, verdict, audience: by_mode }
+}
+
+// With an access control list, a mode's group bits are the most that the list may grant to anyone.
+fn may_admit_others(drive: Drive, folder: Size) -> Bool {
+  drive.acl_folders.has(folder) and (drive.entries[folder].mode & 0o010) != 0
 }
 
 fn first_lacking(norm: [Protection], audience: Audience, own_group: Group?) -> Protection? {
   norm.first_where(protection => not protection.is_kept_by(audience, own_group))
 }
 
-// Returns the nearest folder above an entry at which its audience comes within the limit.
+// Returns the nearest folder above an entry at which its audience comes within the limit. With
+// `heeds_acls`, a folder that may admit more people than its mode says is taken to be open.
 fn closing_folder(
   drive: Drive,
   subject: Size,
   by_mode: Audience,
   limit: Protection,
   own_group: Group?,
+  heeds_acls: Bool,
 ) -> Size? {
   var at = subject, audience = by_mode
   loop {
     at = try drive.entries[at].parent
+    if heeds_acls and may_admit_others(drive, at) { continue }
     audience = audience.narrowed(drive.entries[at], :enter)
     if limit.is_kept_by(audience, own_group) { return at }
   }

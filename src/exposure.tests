@@ -12,6 +12,7 @@ fn findings_after(changes: [Text]) -> List<Text> {
       verdict = match finding.verdict {
         :reachable(lacks) => "lacks {lacks}"
         :behind(folder) => "behind {drive.path(folder)}"
+        :unsure(doubt) => "unsure {doubt}"
         :public => "public"
       }
 

@@ -12,6 +12,7 @@ const names_per_place = 3
 table heading(urgency: Urgency) -> (Str, Str) {
   :reachable => ("REACHABLE", "More people have access to these than at most other stores.")
   :public    => ("OPEN TO ANYONE", "These need no group at all, though they don't stand out from other stores.")
+  :unsure    => ("PERHAPS REACHABLE", "These are looser than at most other stores, and there may be a way past their folders.")
   :behind    => ("LOOSE, BEHIND A CLOSED FOLDER", "These are looser than at most other stores, but a folder above makes up for it.")
 }
 
@@ -57,11 +58,20 @@ fn describe_finding(drive: Drive, place: Place, finding: Finding, names: GroupNa
   match finding.verdict {
     :reachable(lacks) => "{can} Most other stores allow only {describe_limit(lacks, names)}."
     :public => can
+    :unsure(:other_names) => "{would} by another name (a hard link), wherever that is."
+    :unsure(:acl(folder)) => {
+      path = quoted(drive.path(folder))
+      "{would}, and {path} has an access control list.{describe_rest(place, folder)}"
+    }
     :behind(folder) => {
-      rest = if folder > place.top { " The rest are behind folders like it." } else { "" }
-      "{would}, but {describe_barrier(drive, folder, names)}.{rest}"
+      "{would}, but {describe_barrier(drive, folder, names)}.{describe_rest(place, folder)}"
     }
   }
+}
+
+// A folder that's below the top of a place may hold only its first document.
+fn describe_rest(place: Place, folder: Size) -> Str {
+  if folder > place.top { " The rest are behind folders like it." } else { "" }
 }
 
 table describe_way(way: Way, is_plural: Bool) -> Str {

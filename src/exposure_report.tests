@@ -1,3 +1,4 @@
+import ./drive { Entry }
 import ./exposure
 import ./matching
 import ./places
@@ -5,7 +6,10 @@ import ./samples { drive_with_files }
 
 // Reports on a store with these files, beside two that are in order.
 fn report_on(paths: [Text], changes: [Text], lists_all: Bool = false) -> Text {
-  drive = drive_with_files(paths + ["b/25/cy", "c/25/di"], changes)
+  report_of(drive_with_files(paths + ["b/25/cy", "c/25/di"], changes), lists_all)
+}
+
+fn report_of(drive: Drive, lists_all: Bool = false) -> Text {
   matches = matching.match_stores(drive, 1)
   found = places.gather(drive, matches, exposure.find_exposures(drive, matches))
   places_text(drive, found, GroupNames.parse("hr:x:1:\nstaff:x:2:"), lists_all)
@@ -80,4 +84,33 @@ test "applicants' own closed folders make one place, if they're closed alike" {
 test "a document that needs two groups names both" {
   expect report_on(["a/25/ann"], ["a/25/ann 660 2"])
     .contains("Anyone in both hr and staff can change")
+}
+
+test "a closed folder doesn't protect a file that has another name" {
+  var drive = drive_with_files(["b/cy", "a/bo"])
+  _ = drive.add(Entry {
+    name: "ann",
+    parent: 3,
+    kind: :file,
+    group: 1,
+    mode: 0o644,
+    has_other_names: true,
+  })
+
+  expect report_of(drive).starts_with("\nPERHAPS REACHABLE\n")
+  expect report_of(drive).contains("  a/ann\n    The mode would let anyone read it by another name")
+}
+
+test "a folder with an access control list protects a file only if its mode disables the list" {
+  var drive = drive_with_files(["a/25/ann", "b/25/cy"], ["a/25/ann 644 1"])
+  drive.acl_folders.add(2)
+  expect report_of(drive).contains("but a/ lets in only group hr.")
+  drive.acl_folders.add(1)
+  expect report_of(drive).starts_with("\nPERHAPS REACHABLE\n")
+  expect report_of(drive).contains("and a/25/ has an access control list.")
+
+  var closed =
+    drive_with_files(["a/25/ann", "b/25/cy", "c/25/di"], ["a/25/ann 644 1", "a/25/ 700 1"])
+  closed.acl_folders.add(2)
+  expect report_of(closed).contains("but a/25/ is closed to all but its owner.")
 }

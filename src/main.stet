@@ -53,6 +53,7 @@ fn survey(options: Options) -> Outcome {
   io.with_stdout(print => {
     print(summary.summary_text(drive, rules, matches, exposed))
     print(policy_report.gaps_text(drive))
+    print(policy_report.acls_text(drive))
     print(exposure_report.places_text(drive, exposed, names, lists_all: options.all))
     print(policy_report.policy_text(drive, rules, names))
     print(legend.legend_text(rules))

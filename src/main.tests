@@ -42,7 +42,7 @@ test "the policy has the branches, and then the exceptions" with scenarios {
       stdout: """
         Surveyed 7 entries. The policy has 3 rules.
         Found 1 store, and compared 0 of 5 documents with those at other stores.
-        Places to look at: 0 reachable, 0 open to anyone, 0 loose behind a closed folder.
+        Places to look at: 0 reachable, 0 open to anyone, 0 perhaps reachable, 0 loose behind a closed folder.
 
         POLICY
         Each rule holds for its folder and all that's below it, until another rule overrides it.
@@ -76,7 +76,7 @@ test "an unreadable branch is named, and gets no rule for what it holds" with sc
       stdout: """
         Surveyed 3 entries. The policy has 2 rules.
         Found 1 store, and compared 0 of 1 document with those at other stores.
-        Places to look at: 0 reachable, 0 open to anyone, 0 loose behind a closed folder.
+        Places to look at: 0 reachable, 0 open to anyone, 0 perhaps reachable, 0 loose behind a closed folder.
         The survey is incomplete: 1 place couldn't be read.
 
         UNKNOWN

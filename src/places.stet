@@ -6,11 +6,12 @@ import ./exposure { Finding, Verdict }
 import ./matching { Matches }
 
 // The report's sections, most urgent first.
-pub type Urgency = reachable | public | behind
+pub type Urgency = reachable | public | unsure | behind
 
 pub table urgency_of(verdict: Verdict) -> Urgency {
   :reachable(_) => :reachable
   :public       => :public
+  :unsure(_)    => :unsure
   :behind(_)    => :behind
 }
 
@@ -45,8 +46,12 @@ pub fn gather(drive: Drive, matches: Matches, findings: [List<Finding>]) -> List
 type Likeness = same(Finding) | behind(way: Way, audience: Audience, entrants: Audience)
 
 fn likeness(drive: Drive, finding: Finding) -> Likeness {
-  :behind(folder) = finding.verdict else return :same(finding)
-  :behind(finding.way, finding.audience, audience_by_mode(drive.entries[folder], :enter))
+  match finding.verdict {
+    :behind(folder) | :unsure(:acl(folder)) => {
+      :behind(finding.way, finding.audience, audience_by_mode(drive.entries[folder], :enter))
+    }
+    :reachable(_) | :public | :unsure(:other_names) => :same(finding)
+  }
 }
 
 fn common_ancestor(drive: Drive, first: Size, second: Size) -> Size {

@@ -62,3 +62,16 @@ fn describe_gap(drive: Drive, gap: Gap) -> Text {
     row(quoted(folder), "all that it holds: {gap.reason}")
   }
 }
+
+// Lists are handed down to new folders, so only the topmost of each run is named.
+pub fn acls_text(drive: Drive) -> Text {
+  topmost = drive.acl_folders.filter(folder => {
+    not (drive.entries[folder].parent is some(parent) and drive.acl_folders.has(parent))
+  })
+
+  section(
+    "ACCESS CONTROL LISTS",
+    "In these branches, lists may grant or deny access that groups and modes don't show.",
+    topmost.map(folder => "  {quoted(drive.path(folder))}\n").join(""),
+  )
+}

@@ -13,7 +13,7 @@ pub fn scan(path: Path) -> Drive {
   top = io.Folder.open_to_read(path)
   var drive = Drive.new(), visits = List<Visit>()
   index = drive.add(entry_of(".", none, file_details.metadata_of(top)))
-  visits.push(begin_visit(index, top))
+  visits.push(begin_visit(edit drive, index, top))
   while edit visits.last() is some(visit) {
     name = visit.remaining.pop() else {
       _ = visits.pop()
@@ -26,10 +26,17 @@ pub fn scan(path: Path) -> Drive {
   drive
 }
 
-fn begin_visit(index: Size, take folder: io.Folder) -> Visit {
+fn begin_visit(edit drive: Drive, index: Size, take folder: io.Folder) -> Visit {
   var remaining = folder.list_names()
   remaining.reverse()
+  if may_have_acl(folder) { drive.acl_folders.add(index) }
   Visit { index, folder, remaining }
+}
+
+// A file's list can't be asked for without opening it, so only folders' are.
+fn may_have_acl(folder: io.Folder) -> Bool {
+  names = file_details.attributes(folder) catch e { return e.reason != :unsupported }
+  names.any(name => name.starts_with("system.posix_acl_"))
 }
 
 // Records one name, unless it has gone since it was listed. Returns a visit if it can be entered.
@@ -43,7 +50,7 @@ fn examine(edit drive: Drive, visit: Visit, name: Str) -> Visit? {
   index = drive.add(entry_of(name, visit.index, metadata))
   if metadata.kind != :folder { return none }
 
-  begin_visit(index, open_unless_replaced(visit.folder, name, metadata)) catch e {
+  begin_visit(edit drive, index, open_unless_replaced(visit.folder, name, metadata)) catch e {
     drive.gaps.push(Gap { folder: index, name: none, reason: reason_for(e) })
     return none
   }
@@ -63,7 +70,8 @@ fn entry_of(name: Str, parent: Size?, metadata: unix.Metadata) -> Entry {
     :file | :pipe | :socket | :char_device | :block_device | :unknown => :file
   }
 
-  Entry { name, parent, kind, group: metadata.group, mode: metadata.mode }
+  has_other_names = kind == :file and metadata.links > 1
+  Entry { name, parent, kind, group: metadata.group, mode: metadata.mode, has_other_names }
 }
 
 fn reason_for(error: io.Error) -> Text {

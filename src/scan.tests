@@ -29,6 +29,20 @@ test "a link isn't followed, and a pipe counts as a file" {
   expect scan("d").entries[7..].map(entry => entry.kind) == [:link, :file]
 }
 
+test "both names of a hard link are marked" {
+  file_details.make_hard_link("d/a/cv", "d/copy")
+  expect scan("d").entries.filter(entry => entry.has_other_names).map(entry => entry.name)
+    == ["cv", "copy"]
+}
+
+test "a folder counts as having an access control list unless the disk says that it hasn't" {
+  FileInfo.read_attributes.answer_next(:ok([copy "user.note".bytes]))
+  FileInfo.read_attributes.answer_next(:ok([copy "system.posix_acl_access".bytes]))
+  FileInfo.read_attributes.answer_next(:failed(:unsupported))
+  FileInfo.read_attributes.answer_next(:failed(:other))
+  expect scan("d").acl_folders.keys() == [1, 5]
+}
+
 test "a closed folder is seen from outside, and its contents are a gap" {
   mode = each(0o000, 0o100, 0o300, 0o400)
   file_details.chmod("d/a", mode)

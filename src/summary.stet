@@ -7,6 +7,7 @@ import ./policy { Policy }
 table label(urgency: Urgency) -> Str {
   :reachable => "reachable"
   :public    => "open to anyone"
+  :unsure    => "perhaps reachable"
   :behind    => "loose behind a closed folder"
 }
 
