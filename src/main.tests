@@ -45,7 +45,7 @@ test "the policy has the branches, and then the exceptions" with scenarios {
         Places to look at: 0 reachable, 0 open to anyone, 0 perhaps reachable, 0 loose behind a closed folder.
 
         POLICY
-        Each rule holds for its folder and all that's below it, until another rule overrides it.
+        Each rule holds for its folder and all that's below it, until a deeper rule overrides it.
 
           ./                                    group hr, folders 2750, files 0640
           offers/                               folders 2700 (not 2750), files 0600 (not 0640)
@@ -69,6 +69,24 @@ test "the policy has the branches, and then the exceptions" with scenarios {
   })
 }
 
+test "rules that say the same are listed together, and the rarest come last" with scenarios {
+  with_drive(["./ 755 7", "a/ 777 7", "b/ 750 7", "c/ 750 7"], () => {
+    expect run_command("d").stdout.contains("""
+        ./                                    group hr, folders 0755
+        each of these 2 folders:              folders 0750 (not 0755)
+            b/  c/
+        a/                                    folders 0777 (not 0755)
+
+      """)
+  })
+}
+
+test "rules that override different things don't say what they override" with scenarios {
+  with_drive(["./ 750 7", "a/ 750 8", "a/offers/ 750 9", "offers/ 750 9"], () => {
+    expect run_command("d").stdout.contains("  group 9\n      a/offers/  offers/\n")
+  })
+}
+
 test "an unreadable branch is named, and gets no rule for what it holds" with scenarios {
   with_drive(["./ 750 7", "cv 640 7", "locked/ 000 7", "locked/cv 666 9"], () => {
     expect run_command("d") == CommandResult {
@@ -85,10 +103,10 @@ test "an unreadable branch is named, and gets no rule for what it holds" with sc
           locked/                               all that it holds: access is denied
 
         POLICY
-        Each rule holds for its folder and all that's below it, until another rule overrides it.
+        Each rule holds for its folder and all that's below it, until a deeper rule overrides it.
 
           ./                                    group hr, folders 0750, files 0640
-          locked/                               folders 0000 (not 0750), for this folder only
+          locked/                               folders 0000 (not 0750), not for what's inside
 
         MODES
         What each mode lets its owner, its group and all others do.

@@ -2,25 +2,53 @@
 import ./drive { Drive, Gap, Kind }
 import ./groups { GroupNames }
 import ./policy { Policy, Settings }
-import ./wording { octal, quoted, row, section }
+import ./wording { octal, quoted, row, section, wrapped }
+
+// Rules that set the same things. The text also says what they override, if they agree on that.
+type Listing { text: Text, places: List<Size> }
 
 pub fn policy_text(drive: Drive, policy: Policy, names: GroupNames) -> Text {
   unread = Set.of(drive.gaps.filter(gap => gap.name is none).map(gap => gap.folder))
-  var branches = "", exceptions = ""
+  var branches = Map<Text, Listing>(), exceptions = Map<Text, Listing>()
   for index, entry in drive.entries {
     rule = policy.rules[index] else continue
     inherited = if entry.parent is some(parent) { policy.in_force[parent] } else { Settings {} }
-    var text = describe_rule(rule, inherited, entry.kind, names)
-    if unread.has(index) { text.add(", for this folder only") }
-    edit list = if entry.kind == :folder { branches } else { exceptions }
-    list.add(row(quoted(drive.path(index)), text))
+    caveat = if unread.has(index) { ", not for what's inside" } else { "" }
+    brief = describe_rule(rule, Settings {}, entry.kind, names) + caveat
+    full = describe_rule(rule, inherited, entry.kind, names) + caveat
+    edit listings = if entry.kind == :folder { branches } else { exceptions }
+    edit listing = listings.get_or_insert(brief, Listing { text: full, places: [] })
+    if listing.text != full { listing.text = brief }
+    listing.places.push(index)
   }
 
   section(
     "POLICY",
-    "Each rule holds for its folder and all that's below it, until another rule overrides it.",
-    branches,
-  ) + section("EXCEPTIONS", "Each of these rules is needed for just one file.", exceptions)
+    "Each rule holds for its folder and all that's below it, until a deeper rule overrides it.",
+    list_rules(drive, branches.values(), "folder"),
+  )
+    + section(
+      "EXCEPTIONS",
+      "Each of these rules is needed for just one file.",
+      list_rules(drive, exceptions.values(), "file"),
+    )
+}
+
+// After the drive's own rule come the most widespread, so the habits are at the top and the
+// accidents are at the bottom.
+fn list_rules(drive: Drive, listings: [Listing], noun: Str) -> Text {
+  var text = ""
+  for listing in listings.sorted_by(each => (each.places[0] != 0, -each.places.size)) {
+    paths = listing.places.map(index => quoted(drive.path(index)))
+    if paths is [path] {
+      text.add(row(path, listing.text))
+    } else {
+      text.add(row("each of these {paths.size.with_noun(noun)}:", listing.text))
+      text.add(wrapped(paths))
+    }
+  }
+
+  text
 }
 
 fn describe_rule(rule: Settings, inherited: Settings, kind: Kind, names: GroupNames) -> Text {

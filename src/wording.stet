@@ -27,6 +27,25 @@ pub fn row(label: Str, text: Str, label_width: Int = 36) -> Text {
   "  {label}{padding}  {text}\n"
 }
 
+const page_width = 100
+
+// Deeply indented lines with as many of the items as fit on each.
+pub fn wrapped(items: [Text]) -> Text {
+  var text = "", width = 0
+  for item in items {
+    needed = 2 + unicode.display_width(item)
+    if width == 0 or width + needed > page_width {
+      text.add(if width == 0 { "    " } else { "\n    " })
+      width = 4
+    }
+
+    text.add("  {item}")
+    width += needed
+  }
+
+  text + "\n"
+}
+
 // Returns nothing for an empty body.
 pub fn section(title: Str, introduction: Str, body: Str) -> Text {
   if body.is_empty() { "" } else { "\n{title}\n{introduction}\n\n{body}" }
@@ -36,4 +55,5 @@ expect quoted("2025/résumé.pdf") == "2025/résumé.pdf"
 expect quoted("new hires/") == `"new hires/"`
 expect quoted("a\nb\"\\") == `"a\x0ab\"\\"`
 expect quoted(system.decode_file_name([u8('a'), 0xff])) == `"a\xff"`
+expect wrapped(["a".repeat(91), "b", "c"]) == "      {"a".repeat(91)}  b\n      c\n"
 expect octal(0o40) == "0040"

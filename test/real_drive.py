@@ -82,12 +82,15 @@ def unquote(path):
 
 
 def read_rules(sections):
-    rules = {}
+    rules, path_pattern = {}, rb'"(?:[^"\\]|\\.)*"|\S+'
     for line in (sections[b"POLICY"] + sections[b"EXCEPTIONS"]).splitlines():
-        if found := re.fullmatch(rb'  ("(?:[^"\\]|\\.)*"|\S+)  +(.*)', line):
-            settings = re.findall(rb"(group|folders|files|mode) (\d+)", found[2])
-            path = os.path.normpath(b"drive/" + unquote(found[1]))
-            rules[path] = {name.replace(b"mode", b"files"): value for name, value in settings}
+        paths = re.findall(path_pattern, line) if line.startswith(b"      ") else []
+        if found := re.fullmatch(rb"  (?:each of these .*?:|(%s))  +(.*)" % path_pattern, line):
+            pairs = re.findall(rb"(group|folders|files|mode) (\d+)", found[2])
+            settings = {name.replace(b"mode", b"files"): value for name, value in pairs}
+            paths = [found[1]] if found[1] else []
+        for path in paths:
+            rules[os.path.normpath(b"drive/" + unquote(path))] = settings
     return rules
 
 
