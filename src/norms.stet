@@ -54,6 +54,13 @@ fn Tally.merge(edit self, other: Tally) {
 
 fn Tally.count(self, protection: Protection) -> Int { @counts.get(protection) else 0 }
 
+// Forgets what can't have a majority, whichever vote is left out. Otherwise stores that each have
+// a different group would take quadratic time.
+fn Tally.drop_minorities(edit self) {
+  needed = @voters.ceil_div(2) - @count(:owner_only)
+  @counts.retain((protection, count) => protection == :owner_only or count >= needed)
+}
+
 // Returns what more than half of the voters have, strongest first, leaving out one vote if given.
 fn Tally.majority(self, without: [Protection]? = none) -> List<Protection> {
   voters = if without is none { @voters } else { @voters - 1 }
@@ -78,6 +85,7 @@ pub fn find_norms(
   votes = store_votes(matches, audience_of)
   var tallies = List.filled(matches.branch_count, Tally {})
   for index, part in matches.parts { tallies[part.branch].add(votes[index]) }
+  for edit tally in tallies { tally.drop_minorities() }
   List.filled_by(votes.size, index => {
     tallies[matches.parts[index].branch].majority(without: votes[index])
   })

@@ -43,3 +43,22 @@ test "a stricter branch further down counts only where a peer has nothing else" 
     == [:group(1), :some_group]
   expect norm_of(["a/1", "a/offers/2", "b/offers/4"], changes) == [:owner_only]
 }
+
+type Kept = closed | first | second | open
+
+table vote_of(kept: Kept) -> List<Protection> {
+  :closed => [:owner_only]
+  :first  => [:group(1), :some_group]
+  :second => [:group(2), :some_group]
+  :open   => []
+}
+
+test "dropping minorities changes no store's norm" (stores: List<Kept>) {
+  var tally = Tally {}
+  for store in stores { tally.add(vote_of(store)) }
+  var smaller = copy tally
+  smaller.drop_minorities()
+  for store in stores {
+    expect smaller.majority(without: vote_of(store)) == tally.majority(without: vote_of(store))
+  }
+}
