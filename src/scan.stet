@@ -76,9 +76,7 @@ fn entry_of(name: Str, parent: Size?, metadata: unix.Metadata) -> Entry {
 
 fn reason_for(error: io.Error) -> Text {
   match error.reason {
-    :denied => "access is denied"
     :missing | :not_folder | :link | :changed => "it changed during the survey"
-    :too_many => "too many folders are open"
-    else => "the system couldn't read it ({error.reason})"
+    else => "{error.reason}"
   }
 }
