@@ -9,6 +9,14 @@ pub type Audience {
   pub readonly inside: List<Group> = [],
   pub readonly outside: List<Group> = [],
 }
+  // Unless it's nobody, some account could be in it.
+  claim @is_nobody or @admits(@inside)
+
+pub spec fn Audience.admits(self, groups: [Group]) -> Bool {
+  not @is_nobody
+    and @inside.all(group => groups.has(group))
+    and @outside.all(group => not groups.has(group))
+}
 
 pub fn Audience.everyone() -> Audience { Audience {} }
 pub fn Audience.nobody() -> Audience { Audience { is_nobody: true } }
@@ -24,8 +32,39 @@ pub table Right | group_bits: Int | other_bits: Int {
   remove        | 0o030           | 0o003
 }
 
+// The kernel's rule for one entry, and an account that's in these groups.
+pub spec fn permits(entry: Entry, groups: [Group], right: Right) -> Bool {
+  bits = if groups.has(entry.group) { entry.mode / 8 % 8 } else { entry.mode % 8 }
+  match right {
+    :read => bits >= 4
+    :write => bits % 4 >= 2
+    :enter => bits % 2 == 1
+    :remove => bits % 4 == 3 and entry.mode / 0o1000 % 2 == 0
+  }
+}
+
+// Whether the account may enter every folder above an entry.
+pub spec fn can_get_to(entries: [Entry], groups: [Group], index: Int) -> Bool {
+  decreases index
+
+  parent = entries.get(index)?.parent else return true
+  parent < index
+    and permits(entries[parent], groups, :enter)
+    and can_get_to(entries, groups, parent)
+}
+
+pub spec fn has_right(entries: [Entry], groups: [Group], index: Int, right: Right) -> Bool {
+  0 <= index < entries.size
+    and permits(entries[index], groups, right)
+    and can_get_to(entries, groups, index)
+}
+
 // Returns those of this audience who also have a right on `entry`.
 pub fn Audience.narrowed(take self, entry: Entry, right: Right) -> Audience {
+  claim every groups: List<Group> {
+    result.admits(groups) == ((old self).admits(groups) and permits(entry, groups, right))
+  }
+
   is_sticky = (entry.mode & 0o1000) != 0
   if @is_nobody or (right == :remove and is_sticky) { return Audience.nobody() }
 
@@ -58,9 +97,25 @@ pub fn audience_by_mode(entry: Entry, right: Right) -> Audience {
 // For each folder, who can get into it from the top of the drive.
 pub type Routes { entrants: List<Audience> }
 
+pub spec fn Routes.are_for(self, entries: [Entry]) -> Bool {
+  @entrants.size == entries.size and are_entrants(@entrants, entries)
+}
+
+spec fn are_entrants(entrants: [Audience], entries: [Entry]) -> Bool {
+  every index in 0..min(entrants.size, entries.size) {
+    entries[index].kind != :folder or every groups: List<Group> {
+      entrants[index].admits(groups) == has_right(entries, groups, index, :enter)
+    }
+  }
+}
+
 pub fn Routes.of(drive: Drive) -> Routes {
+  claim result.are_for(drive.entries)
+
   var entrants = List<Audience>()
-  for entry in drive.entries {
+  for index, entry in drive.entries {
+    invariant entrants.size == index and are_entrants(entrants, drive.entries)
+
     entrants.push(
       if entry.kind == :folder {
         arrivals(entrants, entry).narrowed(entry, :enter)
@@ -78,6 +133,12 @@ fn arrivals(entrants: [Audience], entry: Entry) -> Audience {
 }
 
 // Returns who really has the right, given the folders above the entry.
-pub fn Routes.audience(self, entry: Entry, right: Right) -> Audience {
+pub fn Routes.audience(self, drive: Drive, index: Size, right: Right) -> Audience {
+  proved require @are_for(drive.entries)
+  claim every groups: List<Group> {
+    result.admits(groups) == has_right(drive.entries, groups, index, right)
+  }
+
+  entry = drive.entries[index]
   arrivals(@entrants, entry).narrowed(entry, right)
 }

@@ -4,7 +4,7 @@ import ./samples { drive_of }
 fn audience_of(lines: [Text], way: Way = :read) -> Audience {
   drive = drive_of(lines)
   subject = way.subject(drive, drive.entries.size - 1)
-  Routes.of(drive).audience(drive.entries[subject], way.right)
+  Routes.of(drive).audience(drive, subject, way.right)
 }
 
 test "a loose file reaches only as far as its folders allow" {

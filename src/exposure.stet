@@ -1,6 +1,6 @@
 // Finds the documents that are more exposed than their peers.
-import ./access { Audience, Routes, Way, audience_by_mode }
-import ./drive { Drive, Group }
+import ./access { Audience, Routes, Way, audience_by_mode, can_get_to, has_right, permits }
+import ./drive { Drive, Entry, Group }
 import ./matching { Matches, Placement }
 import ./norms { Protection, find_norms }
 
@@ -18,16 +18,67 @@ pub data Finding { way: Way, verdict: Verdict, audience: Audience }
 // What most other stores do, both in effect and by the mode alone.
 type Norm { real: [Protection], by_mode: [Protection], own_group: Group? }
 
+// Whether an account in these groups has this way to a document.
+spec fn can(entries: [Entry], groups: [Group], way: Way, document: Int) -> Bool {
+  has_right(entries, groups, subject_of(entries, way, document), way.right)
+}
+
+spec fn subject_of(entries: [Entry], way: Way, document: Int) -> Int {
+  if way is :read | :change { document } else { entries.get(document)?.parent else -1 }
+}
+
+spec fn is_true(entries: [Entry], document: Int, finding: Finding) -> Bool {
+  // The account that has only the groups that the finding names.
+  example = finding.audience.inside
+  if finding.verdict is :reachable(_) | :public {
+    can(entries, example, finding.way, document) and every groups: List<Group> {
+      finding.audience.admits(groups) == can(entries, groups, finding.way, document)
+    }
+  } else {
+    entries.get(subject_of(entries, finding.way, document)) is some(subject)
+      and permits(subject, example, finding.way.right)
+      and not can(entries, example, finding.way, document)
+  }
+}
+
+spec fn warns_of(finding: Finding, way: Way) -> Bool {
+  finding.way == way and finding.verdict is :reachable(_) | :public
+}
+
+spec fn warns_if_public(entries: [Entry], index: Int, way: Way, findings: [Finding]) -> Bool {
+  is_public = entries.get(index)?.kind == :file and can(entries, [], way, index)
+  not is_public or findings.any(finding => warns_of(finding, way))
+}
+
 // Returns the findings for each of the drive's entries, in the order of the ways.
 pub fn find_exposures(drive: Drive, matches: Matches) -> List<List<Finding>> {
+  claim result.size == drive.entries.size
+
+  // What's called reachable is, by exactly the accounts that are named. What's called loose has a
+  // mode that lets in an account which the folders above it keep out.
+  claim every index in 0..result.size {
+    every finding in result[index] { is_true(drive.entries, index, finding) }
+  }
+
+  // Whatever its peers are like, a document that needs no group is reported.
+  claim every index in 0..result.size {
+    every way: Way { warns_if_public(drive.entries, index, way, result[index]) }
+  }
+
   routes = Routes.of(drive)
   var part_of = List.filled<Size?>(drive.entries.size, none)
   for placement in matches.placements { part_of[placement.document] = placement.part }
 
   var findings = List.filled(drive.entries.size, List<Finding>())
-  for way in Way.all {
+  for done, way in Way.all {
+    invariant every at in 0..findings.size {
+      every earlier in 0..done {
+        warns_if_public(drive.entries, at, Way.all[earlier], findings[at])
+      }
+    }
+
     real = find_norms(matches, each => {
-      routes.audience(drive.entries[way.subject(drive, each.document)], way.right)
+      routes.audience(drive, way.subject(drive, each.document), way.right)
     })
 
     by_mode = find_norms(matches, each => {
@@ -35,6 +86,14 @@ pub fn find_exposures(drive: Drive, matches: Matches) -> List<List<Finding>> {
     })
 
     for index, entry in drive.entries {
+      invariant every at in 0..findings.size {
+        every earlier in 0..done {
+          warns_if_public(drive.entries, at, Way.all[earlier], findings[at])
+        }
+      }
+
+      invariant every at in 0..index { warns_if_public(drive.entries, at, way, findings[at]) }
+
       if entry.kind != :file { continue }
       norm = if part_of[index] is some(part) {
         own_group = matches.stores[matches.parts[part].store].own_group
@@ -51,8 +110,25 @@ pub fn find_exposures(drive: Drive, matches: Matches) -> List<List<Finding>> {
 }
 
 fn judge(drive: Drive, routes: Routes, document: Size, way: Way, norm: Norm) -> Finding? {
+  proved require routes.are_for(drive.entries)
+  claim if result is some(finding) { is_true(drive.entries, document, finding) }
+  claim if can(drive.entries, [], way, document) {
+    result is some(finding) and warns_of(finding, way)
+  }
+
+  // It's called reachable just when an account that the norm shuts out can get at it.
+  claim if result is some(finding) and finding.verdict is :reachable(lacks) {
+    norm.real.has(lacks) and not lacks.allows(finding.audience.inside, norm.own_group)
+  } else {
+    every groups: List<Group> {
+      if can(drive.entries, groups, way, document) {
+        every limit in norm.real { limit.allows(groups, norm.own_group) }
+      }
+    }
+  }
+
   subject = way.subject(drive, document)
-  real = routes.audience(drive.entries[subject], way.right)
+  real = routes.audience(drive, subject, way.right)
   if first_lacking(norm.real, real, norm.own_group) is some(lacks) {
     return Finding { way, verdict: :reachable(lacks), audience: real }
   }
@@ -95,8 +171,22 @@ fn closing_folder(
   own_group: Group?,
   heeds_acls: Bool,
 ) -> Size? {
+  claim every groups: List<Group> {
+    if result is not none
+        and by_mode.admits(groups)
+        and can_get_to(drive.entries, groups, subject) {
+      limit.allows(groups, own_group)
+    }
+  }
+
   var at = subject, audience = by_mode
   loop {
+    invariant every groups: List<Group> {
+      if by_mode.admits(groups) and can_get_to(drive.entries, groups, subject) {
+        audience.admits(groups) and can_get_to(drive.entries, groups, at)
+      }
+    }
+
     at = try drive.entries[at].parent
     if heeds_acls and may_admit_others(drive, at) { continue }
     audience = audience.narrowed(drive.entries[at], :enter)

@@ -8,8 +8,23 @@ import ./matching { Matches, Placement }
 // their own be compared.
 pub type Protection = owner_only | store_group | group(Group) | some_group
 
-// Whether everyone in the audience is within the limit, in a store that has this group of its own.
+// Whether an account in these groups is within the limit, in a store with this group of its own.
+pub spec fn Protection.allows(self, groups: [Group], own_group: Group?) -> Bool {
+  match self {
+    :owner_only => false
+    :store_group => own_group is some(group) and groups.has(group)
+    :group(group) => groups.has(group)
+    :some_group => groups.size > 0
+  }
+}
+
+// Whether everyone in the audience is within the limit.
 pub fn Protection.is_kept_by(self, audience: Audience, own_group: Group?) -> Bool {
+  claim result or (audience.admits(audience.inside) and not @allows(audience.inside, own_group))
+  claim every groups: List<Group> {
+    if result and audience.admits(groups) { @allows(groups, own_group) }
+  }
+
   audience.is_nobody or match self {
     :owner_only => false
     :store_group => own_group is some(group) and audience.inside.has(group)

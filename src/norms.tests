@@ -7,7 +7,7 @@ fn norm_of(paths: [Text], changes: [Text] = []) -> List<Protection> {
   drive = drive_with_files(paths, changes)
   routes = Routes.of(drive)
   matches = matching.match_stores(drive, 1)
-  norms = find_norms(matches, each => routes.audience(drive.entries[each.document], :read))
+  norms = find_norms(matches, each => routes.audience(drive, each.document, :read))
   norms[matches.placements[0].part]
 }
 
