@@ -14,6 +14,10 @@ import ./policy_report
 import ./scan
 import ./summary
 
+// Apart from the scan, the program only reads the group names, before it knows of any document.
+claim never uses files except [scan.scan, read_group_names]
+claim before read_group_names(_) { scan.scan never called }
+
 type Depth = Int where it >= 1, "has to be at least 1"
 
 // Finds the fewest rules that describe a hiring drive's groups and modes, and the places where
@@ -35,6 +39,9 @@ table Outcome | exit_code: u8 {
 }
 
 fn read_group_names(file: Path?) -> GroupNames {
+  claim never uses files except [io.read]
+  claim io.read.calls.size <= 1
+
   contents = if file is some(path) {
     io.read(path)
   } else {

@@ -10,6 +10,16 @@ type Visit { index: Size, folder: io.Folder, remaining: List<Text> }
 
 // Fails only if the drive's own folder can't be read. Any other trouble leaves a gap.
 pub fn scan(path: Path) -> Drive {
+  // It opens nothing but folders, and changes nothing.
+  claim never uses files except [
+    io.Folder.open_to_read,
+    io.Folder.subfolder,
+    io.Folder.list_names,
+    file_details.metadata_in,
+    file_details.metadata_of,
+    file_details.attributes,
+  ]
+
   top = io.Folder.open_to_read(path)
   var drive = Drive.new(), visits = List<Visit>()
   index = drive.add(entry_of(".", none, file_details.metadata_of(top)))
