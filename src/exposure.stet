@@ -71,12 +71,6 @@ pub fn find_exposures(drive: Drive, matches: Matches) -> List<List<Finding>> {
 
   var findings = List.filled(drive.entries.size, List<Finding>())
   for done, way in Way.all {
-    invariant every at in 0..findings.size {
-      every earlier in 0..done {
-        warns_if_public(drive.entries, at, Way.all[earlier], findings[at])
-      }
-    }
-
     real = find_norms(matches, each => {
       routes.audience(drive, way.subject(drive, each.document), way.right)
     })

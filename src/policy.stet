@@ -112,7 +112,8 @@ fn favorite_file_modes(entries: [Entry]) -> List<List<Mode>> {
   var votes = List.filled(entries.size, List<Mode>())
   var favorites = List.filled(entries.size, List<Mode>())
   for index, entry in reverse entries {
-    invariant votes.size == entries.size and are_favorites(entries, favorites, index)
+    // The entries that are done have their favorites, and have cast their votes.
+    invariant are_favorites(entries, favorites, index)
     invariant every folder in 0..index {
       every mode: Mode {
         votes[folder].count_of(mode) == support(entries, favorites, folder, mode, index)

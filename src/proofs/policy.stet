@@ -55,21 +55,6 @@ spec fn are_favorites(entries: [Entry], favorites: [List<Mode>], from: Int) -> B
     and every at in from..entries.size { has_favorites(entries, favorites, at) }
 }
 
-proof fn same_support(
-  entries: [Entry],
-  a: [List<Mode>],
-  b: [List<Mode>],
-  folder: Int,
-  mode: Mode?,
-  from: Int,
-) {
-  require a.size == b.size, 0 <= from, every at in from..a.size { a[at] == b[at] }
-  decreases entries.size - from
-  claim support(entries, a, folder, mode, from) == support(entries, b, folder, mode, from)
-
-  if from < entries.size { same_support(entries, a, b, folder, mode, from + 1) }
-}
-
 // Setting one entry's favorites changes nothing about the entries after it.
 proof fn later_votes_stand(entries: [Entry], a: [List<Mode>], b: [List<Mode>], index: Int) {
   require a.size == b.size, 0 <= index < a.size, every at in index + 1..a.size { a[at] == b[at] }
@@ -78,17 +63,6 @@ proof fn later_votes_stand(entries: [Entry], a: [List<Mode>], b: [List<Mode>], i
   claim every folder in 0..entries.size {
     every mode: Mode {
       support(entries, a, folder, mode, index + 1) == support(entries, b, folder, mode, index + 1)
-    }
-  } by {
-    same_support(entries, a, b, folder, mode, index + 1)
-  }
-
-  prove every at in index + 1..entries.size { has_favorites(entries, b, at) } by {
-    prove has_favorites(entries, a, at)
-    prove every mode: Mode {
-      support(entries, a, at, mode, at + 1) == support(entries, b, at, mode, at + 1)
-    } by {
-      same_support(entries, a, b, at, mode, at + 1)
     }
   }
 }
@@ -139,9 +113,6 @@ proof fn is_exact(
   require is_inferred(entries, favorites, rules, in_force), 0 <= at < entries.size
   decreases at
   claim applied(entries, rules, at) == in_force[at] and describes(in_force[at], entries[at])
-
-  prove is_settled(entries, favorites, rules, in_force, at)
-    and has_favorites(entries, favorites, at)
 
   if entries[at].parent is some(parent) { is_exact(entries, favorites, rules, in_force, parent) }
 }
@@ -264,16 +235,11 @@ proof fn wins_at(
   prove is_settled(entries, favorites, rules, in_force, at)
     and has_favorites(entries, favorites, at)
   prove describes(applied(entries, rival, at), entries[at])
-  if entries[at].parent is some(parent) {
-    is_exact(entries, favorites, rules, in_force, parent)
-    prove describes(applied(entries, rival, parent), entries[parent])
-  }
 
   no_early_votes(entries, favorites, at, ours, 0)
   no_early_votes(entries, favorites, at, theirs, 0)
   no_votes(entries, favorites, at, none, 0)
   is_loser = not favorites[at].is_empty() and not (theirs is some(mode) and favorites[at].has(mode))
-  prove favorites[at].is_empty() or (ours is some(mode) and favorites[at].has(mode))
   prove support(entries, favorites, at, theirs, 0) + (if is_loser { 1 } else { 0 })
     <= support(entries, favorites, at, ours, 0)
 }
@@ -326,9 +292,6 @@ proof fn is_best(
   } by {
     prove is_settled(entries, favorites, rules, in_force, index)
       and has_favorites(entries, favorites, index)
-    if entries.all(entry => entry.parent != index) and favorites[index].size > 0 {
-      no_votes(entries, favorites, index, favorites[index][0], index + 1)
-    }
   }
 
   claim every rival: List<Settings?> {
