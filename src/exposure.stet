@@ -6,7 +6,7 @@ import ./norms { Protection, find_norms }
 
 pub type Verdict =
   | reachable(lacks: Protection)  // more people have access than at most other stores
-  | behind(folder: Size)          // the mode is looser than theirs, but this folder makes up for it
+  | behind(folder: Size)          // the mode is loose, but this folder makes up for it
   | unsure(Doubt)                 // the same, but there may be a way past the folder
   | public                        // it needs no group, though it's no worse than its peers
 
@@ -14,6 +14,9 @@ pub type Doubt = other_names | acl(folder: Size)
 
 // For a document that's behind a folder, or may be, `audience` is who its mode alone would let in.
 pub data Finding { way: Way, verdict: Verdict, audience: Audience }
+
+// A mode that lets anyone in counts as loose, unless most other stores have such modes too.
+const least_by_mode: List<Protection> = [:some_group]
 
 // What most other stores do, both in effect and by the mode alone.
 type Norm { real: [Protection], by_mode: [Protection], own_group: Group? }
@@ -71,11 +74,11 @@ pub fn find_exposures(drive: Drive, matches: Matches) -> List<List<Finding>> {
 
   var findings = List.filled(drive.entries.size, List<Finding>())
   for done, way in Way.all {
-    real = find_norms(matches, each => {
+    real = find_norms(matches, [], each => {
       routes.audience(drive, way.subject(drive, each.document), way.right)
     })
 
-    by_mode = find_norms(matches, each => {
+    by_mode = find_norms(matches, least_by_mode, each => {
       audience_by_mode(drive.entries[way.subject(drive, each.document)], way.right)
     })
 
@@ -93,7 +96,7 @@ pub fn find_exposures(drive: Drive, matches: Matches) -> List<List<Finding>> {
         own_group = matches.stores[matches.parts[part].store].own_group
         Norm { real: real[part], by_mode: by_mode[part], own_group }
       } else {
-        Norm { real: [], by_mode: [], own_group: none }
+        Norm { real: [], by_mode: least_by_mode, own_group: none }
       }
 
       if judge(drive, routes, index, way, norm) is some(finding) { findings[index].push(finding) }
@@ -132,7 +135,7 @@ fn judge(drive: Drive, routes: Routes, document: Size, way: Way, norm: Norm) -> 
   by_mode = audience_by_mode(drive.entries[subject], way.right)
   lacks = try first_lacking(norm.by_mode, by_mode, norm.own_group)
   folder = closing_folder(drive, subject, by_mode, lacks, norm.own_group, heeds_acls: false)
-    else panic("folders only add protection, so what most modes have is in the real norm too")
+    else panic("it isn't public and meets the real norm, so a folder gives what its mode lacks")
 
   verdict: Verdict = if drive.entries[subject].has_other_names {
     :unsure(:other_names)

@@ -37,6 +37,14 @@ test "a loose file is reachable only if all its folders are open" {
     == ["a/25/ann read [] behind ./"]
 }
 
+test "a mode that lets anyone in is loose unless most other stores share it" {
+  expect findings_after(["a/25/ann 644 1", "b/25/cy 644 1"])
+    == ["a/25/ann read [] behind a/25/", "b/25/cy read [] behind b/25/"]
+  expect findings_after(["./ 750 1", "memo 644 1"]) == ["memo read [] behind ./"]
+  all_loose: List<Text> = ["a/25/ann", "a/25/bo", "b/25/cy", "b/25/di", "c/25/ed", "c/25/flo"]
+  expect findings_after(all_loose.map(path => "{path} 644 1")) == []
+}
+
 test "a folder that admits the group doesn't make up for a mode that lets the group write" {
   expect findings_after(["a/25/ann 666 1"])
     == ["a/25/ann read [] behind a/25/", "a/25/ann change [1] lacks owner_only"]

@@ -12,8 +12,8 @@ const names_per_place = 3
 table heading(urgency: Urgency) -> (Str, Str) {
   :reachable => ("REACHABLE", "More people have access to these than at most other stores.")
   :public    => ("OPEN TO ANYONE", "These need no group at all, though they don't stand out from other stores.")
-  :unsure    => ("PERHAPS REACHABLE", "These are looser than at most other stores, and there may be a way past their folders.")
-  :behind    => ("LOOSE, BEHIND A CLOSED FOLDER", "These are looser than at most other stores, but a folder above makes up for it.")
+  :unsure    => ("PERHAPS REACHABLE", "These have loose modes, and there may be a way past their folders.")
+  :behind    => ("LOOSE, BEHIND A CLOSED FOLDER", "These have loose modes, but a folder above makes up for it.")
 }
 
 pub fn places_text(drive: Drive, places: [Place], names: GroupNames, lists_all: Bool) -> Text {

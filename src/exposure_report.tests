@@ -44,7 +44,7 @@ test "each kind of exposure has its section" {
         Anyone can read it.
 
     LOOSE, BEHIND A CLOSED FOLDER
-    These are looser than at most other stores, but a folder above makes up for it.
+    These have loose modes, but a folder above makes up for it.
 
       a/25/old/ed
         The mode would let anyone outside hr read it, but a/25/old/ lets in only group hr.

@@ -42,7 +42,13 @@ test "the policy has the branches, and then the exceptions" with scenarios {
       stdout: """
         Surveyed 7 entries. The policy has 3 rules.
         Found 1 store, and compared 0 of 5 documents with those at other stores.
-        Places to look at: 0 reachable, 0 open to anyone, 0 perhaps reachable, 0 loose behind a closed folder.
+        Places to look at: 0 reachable, 0 open to anyone, 0 perhaps reachable, 1 loose behind a closed folder.
+
+        LOOSE, BEHIND A CLOSED FOLDER
+        These have loose modes, but a folder above makes up for it.
+
+          c
+            The mode would let anyone read it, but ./ lets in only group hr.
 
         POLICY
         Each rule holds for its folder and all that's below it, until a deeper rule overrides it.

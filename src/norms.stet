@@ -73,7 +73,7 @@ fn Tally.count(self, protection: Protection) -> Int { @counts.get(protection) el
 // a different group would take quadratic time.
 fn Tally.drop_minorities(edit self) {
   needed = @voters.ceil_div(2) - @count(:owner_only)
-  @counts.retain((protection, count) => protection == :owner_only or count >= needed)
+  @counts.retain((protection, count) => protection is :owner_only | :some_group or count >= needed)
 }
 
 // Returns what more than half of the voters have, strongest first, leaving out one vote if given.
@@ -92,9 +92,20 @@ fn Tally.majority(self, without: [Protection]? = none) -> List<Protection> {
   found.sorted_by(protection => protection.weakness())
 }
 
-// Returns, for each part, the protections that most other stores have in that branch.
+// Whether more than half of the other voters have no protection at all.
+fn Tally.is_mostly_public(self, without: [Protection]) -> Bool {
+  public = @voters
+    - @count(:owner_only)
+    - @count(:some_group)
+    - if without.is_empty() { 1 } else { 0 }
+  public * 2 > @voters - 1
+}
+
+// Returns, for each part, the protections that most other stores have in that branch. If they're
+// evenly split or there are none, it's `undecided`.
 pub fn find_norms(
   matches: Matches,
+  undecided: [Protection],
   audience_of: fn(Placement) -> Audience,
 ) -> List<List<Protection>> {
   votes = store_votes(matches, audience_of)
@@ -102,7 +113,9 @@ pub fn find_norms(
   for index, part in matches.parts { tallies[part.branch].add(votes[index]) }
   for edit tally in tallies { tally.drop_minorities() }
   List.filled_by(votes.size, index => {
-    tallies[matches.parts[index].branch].majority(without: votes[index])
+    tally = tallies[matches.parts[index].branch]
+    norm = tally.majority(without: votes[index])
+    if norm.is_empty() and not tally.is_mostly_public(votes[index]) { copy undecided } else { norm }
   })
 }
 

@@ -7,7 +7,7 @@ fn norm_of(paths: [Text], changes: [Text] = []) -> List<Protection> {
   drive = drive_with_files(paths, changes)
   routes = Routes.of(drive)
   matches = matching.match_stores(drive, 1)
-  norms = find_norms(matches, each => routes.audience(drive, each.document, :read))
+  norms = find_norms(matches, [], each => routes.audience(drive, each.document, :read))
   norms[matches.placements[0].part]
 }
 
@@ -60,5 +60,6 @@ test "dropping minorities changes no store's norm" (stores: List<Kept>) {
   smaller.drop_minorities()
   for store in stores {
     expect smaller.majority(without: vote_of(store)) == tally.majority(without: vote_of(store))
+    expect smaller.is_mostly_public(vote_of(store)) == tally.is_mostly_public(vote_of(store))
   }
 }
