@@ -10,5 +10,19 @@
 2. No shorter policy does that.
 3. No applicant's document is ever opened, and nothing on the drive is changed.
 4. A branch that couldn't be read is named as unknown, and gets no guessed rule.
-5. A file is called reachable only if the folders above it let those people through, and is called safe behind a folder only if that folder keeps them out.
+5. A file is called reachable only if the modes of the folders above it let those people through, and is called safe behind a folder only if they're kept out.
 6. A document that every account can read is never left out of the report, even if all its peers are just as open.
+
+## Other rules
+- A symbolic link isn't followed, unless it's DRIVE itself. Its group is in the policy, and its mode isn't, since Linux ignores that. Pipes, sockets and devices count as files. Disks that are mounted in the drive are surveyed too.
+- If several policies are as short, a folder keeps the file mode that it inherits if it can, and otherwise takes the tightest, so that the looser files are the exceptions.
+- An unreadable folder's own group and mode can be seen, so it may get a rule for those. A name that vanishes before it's examined is left out.
+- Branches match by their path below the store, whatever their case, spaces, hyphens and underscores. A file's name can match too.
+- A branch is matched if at least two stores have documents in it, and at least a tenth of those that have documents in the branch above. Otherwise its documents are compared as part of the branch above.
+- A store's vote in a branch is the protection that more than half of its documents there have. Deeper matched branches count only if it has no other documents there.
+- A document is reachable if it lacks a protection that more than half of the other stores vote for: being for its owner only, for a certain group, or for some group.
+- A group is a store's own if that store's folder has it and no other store's does. Stores that each use their own group count as alike.
+- A different group counts as an exposure, even if it has fewer members.
+- A mode is loose if it lacks a protection that most other stores' modes have, or if it needs no group and most other stores' modes aren't as open.
+- Removing a document and seeing its name are judged by the folder that it's directly in. A folder without documents is never an exposed place, though it can have a rule.
+- A path that has a space, a quote, a backslash or an unprintable byte is printed in quotes, with escapes.
