@@ -48,9 +48,21 @@ spec fn warns_of(finding: Finding, way: Way) -> Bool {
   finding.way == way and finding.verdict is :reachable(_) | :public
 }
 
+spec fn suspects(finding: Finding, way: Way) -> Bool {
+  finding.way == way and finding.verdict is not :behind(_)
+}
+
+// Whether an account without groups would have this way, if a hard link were in an open folder.
+spec fn is_public_by_link(entries: [Entry], way: Way, document: Int) -> Bool {
+  entries.get(subject_of(entries, way, document)) is some(subject)
+    and subject.has_other_names
+    and permits(subject, [], way.right)
+}
+
 spec fn warns_if_public(entries: [Entry], index: Int, way: Way, findings: [Finding]) -> Bool {
-  is_public = entries.get(index)?.kind == :file and can(entries, [], way, index)
-  not is_public or findings.any(finding => warns_of(finding, way))
+  if entries.get(index)?.kind != :file { return true }
+  (not can(entries, [], way, index) or findings.any(finding => warns_of(finding, way)))
+    and (not is_public_by_link(entries, way, index) or findings.any(each => suspects(each, way)))
 }
 
 // Returns the findings for each of the drive's entries, in the order of the ways.
@@ -63,7 +75,8 @@ pub fn find_exposures(drive: Drive, matches: Matches) -> List<List<Finding>> {
     every finding in result[index] { is_true(drive.entries, index, finding) }
   }
 
-  // Whatever its peers are like, a document that needs no group is reported.
+  // Whatever its peers are like, a document that needs no group is reported. So is one that would
+  // need none by another name, and it isn't called safe.
   claim every index in 0..result.size {
     every way: Way { warns_if_public(drive.entries, index, way, result[index]) }
   }
@@ -113,6 +126,10 @@ fn judge(drive: Drive, routes: Routes, document: Size, way: Way, norm: Norm) -> 
     result is some(finding) and warns_of(finding, way)
   }
 
+  claim if is_public_by_link(drive.entries, way, document) {
+    result is some(finding) and suspects(finding, way)
+  }
+
   // It's called reachable just when an account that the norm shuts out can get at it.
   claim if result is some(finding) and finding.verdict is :reachable(lacks) {
     norm.real.has(lacks) and not lacks.allows(finding.audience.inside, norm.own_group)
@@ -132,7 +149,12 @@ fn judge(drive: Drive, routes: Routes, document: Size, way: Way, norm: Norm) -> 
 
   if real.is_public() { return Finding { way, verdict: :public, audience: real } }
 
+  // The peers' modes are no excuse here, since the other name may have no closed folder above it.
   by_mode = audience_by_mode(drive.entries[subject], way.right)
+  if drive.entries[subject].has_other_names and by_mode.is_public() {
+    return Finding { way, verdict: :unsure(:other_names), audience: by_mode }
+  }
+
   lacks = try first_lacking(norm.by_mode, by_mode, norm.own_group)
   folder = closing_folder(drive, subject, by_mode, lacks, norm.own_group, heeds_acls: false)
     else panic("it isn't public and meets the real norm, so a folder gives what its mode lacks")

@@ -74,6 +74,15 @@ test "a public document is reported even if its peers are too, or it has none" {
   expect findings_after(["./ 751 1", "memo 644 1"]) == ["memo read [] public"]
 }
 
+test "a mode that lets anyone in is a doubt if there's a hard link, even if it's the norm" {
+  others: List<Text> = ["a/25/bo", "b/25/cy", "b/25/di", "c/25/ed", "c/25/flo"]
+  expect findings_after(others.map(path => "{path} 644 1") + ["a/25/ann 644 1 linked"])
+    == ["a/25/ann read [] unsure other_names"]
+  expect findings_after(others.map(path => "{path} 666 1") + ["a/25/ann 666 1 linked"])
+    == ["a/25/ann read [] unsure other_names", "a/25/ann change [] unsure other_names"]
+  expect findings_after(["a/25/ann 640 1 linked"]) == []
+}
+
 // Follows the path as the kernel does, for an account that's in these groups and owns nothing.
 fn can_read(drive: Drive, groups: [Int], index: Size, bit: Int = 4) -> Bool {
   entry = drive.entries[index]

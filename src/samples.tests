@@ -2,11 +2,12 @@
 import ./drive { Drive, Entry, Kind }
 
 // Builds a drive from lines such as "a/b/ 2750 10" and "a/b/cv 640 10", which give a path, a mode
-// and a group. The first is for "./". A folder's path ends in a slash, and a link's in @.
+// and a group. The first is for "./". A folder's path ends in a slash, and a link's in @. A
+// file's line may end in "linked" if it has a hard link, and a folder's in "acl" if it has a list.
 pub fn drive_of(lines: [Text]) -> Drive {
   var drive = Drive.new(), folders = Map<Text, Size>()
   for line in lines {
-    [listed, mode, group] = line.words().list() else panic("bad line: {line}")
+    [listed, mode, group, ..] = line.words().list() else panic("bad line: {line}")
     kind: Kind = match listed.bytes.last() {
       some('/') => :folder
       some('@') => :link
@@ -25,7 +26,10 @@ pub fn drive_of(lines: [Text]) -> Drive {
       kind,
       group: group.to_int() else panic("bad group: {line}"),
       mode: mode.parse_digits(8) else panic("bad mode: {line}"),
+      has_other_names: line.ends_with(" linked"),
     })
+
+    if line.ends_with(" acl") { drive.acl_folders.add(folders[path]) }
   }
 
   drive

@@ -25,6 +25,19 @@ expect_exit 0 "$PROGRAM" drive
 expect_text out 'Surveyed 8 entries. The policy has 1 rule.'
 expect_text out 'folders 0750, files 0640'
 
+# Every store has loose files in closed folders, but one file has another name in an open folder.
+for store in a b c d e; do
+  mkdir -p "alike/$store"
+  touch "alike/$store/cv-$store.pdf"
+done
+chmod 644 alike/*/*.pdf
+expect_exit 0 "$PROGRAM" alike
+mkdir -m 755 open
+ln alike/c/cv-c.pdf open/cv.pdf
+expect_exit 1 "$PROGRAM" alike
+expect_text out '0 reachable, 0 open to anyone, 1 perhaps reachable, 0 loose'
+expect_text out '  c/cv-c.pdf'
+
 expect_exit 2 "$PROGRAM" missing
 expect_text err 'no such file or folder'
 
