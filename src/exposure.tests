@@ -1,4 +1,6 @@
+import ./draws { draw }
 import ./drive { Entry }
+import ./kernel_model { let_in_by_mode, members_of, really_let_in }
 import ./matching
 import ./samples { Seed, drive_with_files, grown_from }
 
@@ -83,42 +85,76 @@ test "a mode that lets anyone in is a doubt if there's a hard link, even if it's
   expect findings_after(["a/25/ann 640 1 linked"]) == []
 }
 
-// Follows the path as the kernel does, for an account that's in these groups and owns nothing.
-fn can_read(drive: Drive, groups: [Int], index: Size, bit: Int = 4) -> Bool {
-  entry = drive.entries[index]
-  bits = if groups.has(entry.group) { entry.mode >> 3 } else { entry.mode }
-  (bits & bit) != 0
-    and (if entry.parent is some(up) { can_read(drive, groups, up, 1) } else { true })
+fn expect_kernel_agrees(drive: Drive, store_depth: Int) {
+  for index, findings in find_exposures(drive, matching.match_stores(drive, store_depth)) {
+    if drive.entries[index].kind != :file {
+      expect findings == []
+      continue
+    }
+
+    for way in Way.all {
+      found = findings.filter(finding => finding.way == way)
+      expect found.size <= 1
+      expect_finding_agrees(drive, index, way, found.first())
+    }
+  }
+}
+
+fn expect_finding_agrees(drive: Drive, document: Size, way: Way, found: Finding?) {
+  by_mode = let_in_by_mode(drive, way, document)
+  real = really_let_in(drive, way, document)
+  is_linked = way is :read | :change and drive.entries[document].has_other_names
+  if real.has([]) { expect found?.verdict is some(:public | :reachable(_)) }
+  if is_linked and by_mode.has([]) { expect found is not none }
+
+  finding = found else return
+  if finding.verdict is :public | :reachable(_) {
+    expect members_of(finding.audience) == real and not real.is_empty()
+  } else {
+    expect members_of(finding.audience) == by_mode and real.size < by_mode.size
+    expect (finding.verdict == :unsure(:other_names)) == is_linked
+  }
 }
 
 type Bits = Int where 0 <= it <= 7
 
-test "verdicts agree with the kernel's rule" (seeds: List<(Seed, Bits, Bits)>) {
+test "verdicts agree with the kernel's rule, for any modes" (seeds: List<(Seed, Bits, Bits)>) {
   var drive = Drive.new()
   for index, entry in grown_from(seeds.map(seed => seed.0)).entries {
     mode = if index == 0 { 0o755 } else { 0o700 + seeds[index - 1].1 * 8 + seeds[index - 1].2 }
     _ = drive.add(Entry { ..entry, mode })
   }
 
-  accounts: List<List<Int>> = [[], [0], [1], [0, 1]]
-  for index, findings in find_exposures(drive, matching.match_stores(drive, 1)) {
-    if drive.entries[index].kind != :file { continue }
-    found = findings.first_where(finding => finding.way == :read)
-    if can_read(drive, [], index) {
-      expect found is some(finding) and finding.verdict is :public | :reachable(_)
-    }
+  expect_kernel_agrees(drive, 1)
+}
 
-    finding = found else continue
-    listed = accounts.filter(groups => {
-      finding.audience.inside.all(group => groups.has(group))
-        and not finding.audience.outside.any(group => groups.has(group))
-    })
+test "verdicts agree with the kernel's rule, on hiring drives" (seed: u64) {
+  drawn = draw(seed)
+  expect_kernel_agrees(drawn.drive(), drawn.store_depth)
+}
 
-    readers = accounts.filter(groups => can_read(drive, groups, index))
-    if finding.verdict is :behind(_) {
-      expect readers.size < listed.size
-    } else {
-      expect readers == listed and not readers.is_empty()
+// Otherwise the tests on drawn drives could pass without trying much.
+test "the drawn drives have every verdict for every way" {
+  var seen = Set<Text>()
+  for seed in 0..300 {
+    drawn = draw(u64(seed))
+    drive = drawn.drive()
+    for findings in find_exposures(drive, matching.match_stores(drive, drawn.store_depth)) {
+      for finding in findings { seen.add("{finding.way} {kind_of(finding.verdict)}") }
     }
   }
+
+  for way in Way.all {
+    for kind in ["reachable", "public", "behind", "acl"] { expect seen.has("{way} {kind}") }
+  }
+
+  expect seen.has("read linked") and seen.has("change linked")
+}
+
+table kind_of(verdict: Verdict) -> Str {
+  :reachable(_)         => "reachable"
+  :public               => "public"
+  :behind(_)            => "behind"
+  :unsure(:acl(_))      => "acl"
+  :unsure(:other_names) => "linked"
 }
