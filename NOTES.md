@@ -24,5 +24,6 @@
 - A group is a store's own if that store's folder has it and no other store's does. Stores that each use their own group count as alike.
 - A different group counts as an exposure, even if it has fewer members.
 - A mode is loose if it lacks a protection that most other stores' modes have, or if it needs no group and most other stores' modes aren't as open. If the file has a hard link, a mode that needs no group is always loose.
+- A loose file is said to be behind the nearest folder that, with those below it, makes up for all that its mode lacks. A folder whose access control list may let more people in doesn't count. If the file needs such a folder, it's perhaps reachable, and a folder with a list is named.
 - Removing a document and seeing its name are judged by the folder that it's directly in. A folder without documents is never an exposed place, though it can have a rule.
 - A path that has a space, a quote, a backslash or an unprintable byte is printed in quotes, with escapes.

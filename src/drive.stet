@@ -31,6 +31,15 @@ pub spec fn is_tree(entries: [Entry]) -> Bool {
   }
 }
 
+// Whether an entry is somewhere below a folder.
+pub spec fn is_below(entries: [Entry], index: Int, folder: Int) -> Bool {
+  decreases index
+  claim if result { 0 <= folder < index < entries.size }
+
+  parent = entries.get(index)?.parent else return false
+  parent < index and (parent == folder or is_below(entries, parent, folder))
+}
+
 pub fn Drive.new() -> Drive { Drive {} }
 
 // Returns the new entry's index.

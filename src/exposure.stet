@@ -1,6 +1,6 @@
 // Finds the documents that are more exposed than their peers.
 import ./access { Audience, Routes, Way, audience_by_mode, can_get_to, has_right, permits }
-import ./drive { Drive, Entry, Group }
+import ./drive { Drive, Entry, Group, is_below }
 import ./matching { Matches, Placement }
 import ./norms { Protection, find_norms }
 
@@ -41,7 +41,56 @@ spec fn is_true(entries: [Entry], document: Int, finding: Finding) -> Bool {
     entries.get(subject_of(entries, finding.way, document)) is some(subject)
       and permits(subject, example, finding.way.right)
       and not can(entries, example, finding.way, document)
+      and every groups: List<Group> {
+        finding.audience.admits(groups) == permits(subject, groups, finding.way.right)
+      }
   }
+}
+
+// Whether a folder has an access control list that could let any account in.
+spec fn has_live_acl(drive: Drive, folder: Size) -> Bool {
+  drive.acl_folders.has(folder)
+    and drive.entries.get(folder) is some(entry)
+    and entry.mode / 8 % 2 == 1
+}
+
+// Whether an account could get from just outside `top` down to an entry, if every list let it in.
+spec fn may_get_down(drive: Drive, groups: [Group], top: Size, index: Int) -> Bool {
+  every folder in top..drive.entries.size {
+    if is_below(drive.entries, index, folder) {
+      has_live_acl(drive, folder) or permits(drive.entries[folder], groups, :enter)
+    }
+  }
+}
+
+// Whether what a finding says is in the way, or may lead around it, is really there.
+spec fn has_true_cause(drive: Drive, document: Int, finding: Finding) -> Bool {
+  subject = subject_of(drive.entries, finding.way, document)
+  entry = drive.entries.get(subject) else return false
+  match finding.verdict {
+    :behind(folder) => {
+      is_below(drive.entries, subject, folder)
+        and not entry.has_other_names
+        and not has_live_acl(drive, folder)
+        and turns_away(drive.entries[folder], finding.audience)
+        and not (finding.audience.admits([]) and may_get_down(drive, [], folder, subject))
+    }
+    :unsure(:acl(folder)) =>
+      is_below(drive.entries, subject, folder) and has_live_acl(drive, folder)
+    :unsure(:other_names) => entry.has_other_names
+    :public => finding.audience.admits([])
+    :reachable(_) => true
+  }
+}
+
+spec fn turns_away(folder: Entry, audience: Audience) -> Bool {
+  any groups: List<Group> {
+    audience.admits(groups) and not permits(folder, groups, :enter)
+  }
+}
+
+spec fn is_within(norm: [Protection], groups: [Group], own_group: Group?) -> Bool {
+  every limit in norm { limit.allows(groups, own_group) }
 }
 
 spec fn warns_of(finding: Finding, way: Way) -> Bool {
@@ -73,6 +122,13 @@ pub fn find_exposures(drive: Drive, matches: Matches) -> List<List<Finding>> {
   // mode that lets in an account which the folders above it keep out.
   claim every index in 0..result.size {
     every finding in result[index] { is_true(drive.entries, index, finding) }
+  }
+
+  // A file that's called safe has no hard link. The folder that's named is above it, has no list
+  // that could open it, and turns away someone whom the mode lets in. No account gets from there to
+  // the file without a group, whatever the lists in between say.
+  claim every index in 0..result.size {
+    every finding in result[index] { has_true_cause(drive, index, finding) }
   }
 
   // Whatever its peers are like, a document that needs no group is reported. So is one that would
@@ -122,6 +178,7 @@ pub fn find_exposures(drive: Drive, matches: Matches) -> List<List<Finding>> {
 fn judge(drive: Drive, routes: Routes, document: Size, way: Way, norm: Norm) -> Finding? {
   proved require routes.are_for(drive.entries)
   claim if result is some(finding) { is_true(drive.entries, document, finding) }
+  claim if result is some(finding) { has_true_cause(drive, document, finding) }
   claim if can(drive.entries, [], way, document) {
     result is some(finding) and warns_of(finding, way)
   }
@@ -135,9 +192,22 @@ fn judge(drive: Drive, routes: Routes, document: Size, way: Way, norm: Norm) -> 
     norm.real.has(lacks) and not lacks.allows(finding.audience.inside, norm.own_group)
   } else {
     every groups: List<Group> {
-      if can(drive.entries, groups, way, document) {
-        every limit in norm.real { limit.allows(groups, norm.own_group) }
-      }
+      if can(drive.entries, groups, way, document) { is_within(norm.real, groups, norm.own_group) }
+    }
+  }
+
+  // Nothing is found only if the mode keeps to the peers' modes. A file is called safe only if all
+  // whom those would shut out are stopped by the named folder or below it, whatever any list says.
+  claim every groups: List<Group> {
+    subject = subject_of(drive.entries, way, document)
+    is_unhindered = match result?.verdict {
+      none => true
+      some(:behind(folder)) => may_get_down(drive, groups, folder, subject)
+      else => false
+    }
+
+    if is_unhindered and permits(drive.entries[subject], groups, way.right) {
+      is_within(norm.by_mode, groups, norm.own_group)
     }
   }
 
@@ -155,17 +225,16 @@ fn judge(drive: Drive, routes: Routes, document: Size, way: Way, norm: Norm) -> 
     return Finding { way, verdict: :unsure(:other_names), audience: by_mode }
   }
 
-  lacks = try first_lacking(norm.by_mode, by_mode, norm.own_group)
-  folder = closing_folder(drive, subject, by_mode, lacks, norm.own_group, heeds_acls: false)
-    else panic("it isn't public and meets the real norm, so a folder gives what its mode lacks")
+  if first_lacking(norm.by_mode, by_mode, norm.own_group) is none { return none }
+  folder = closing_folder(drive, subject, by_mode, norm, heeds_acls: false)
+    else panic("it isn't public and meets the real norm, so the folders give what its mode lacks")
 
   verdict: Verdict = if drive.entries[subject].has_other_names {
     :unsure(:other_names)
-  } else if closing_folder(drive, subject, by_mode, lacks, norm.own_group, heeds_acls: true)
-      is some(sure) {
+  } else if closing_folder(drive, subject, by_mode, norm, heeds_acls: true) is some(sure) {
     :behind(sure)
   } else {
-    :unsure(:acl(folder))
+    :unsure(:acl(highest_acl(drive, subject, folder) else panic("only a list made the difference")))
   }
 
   Finding { way, verdict, audience: by_mode }
@@ -180,35 +249,91 @@ fn first_lacking(norm: [Protection], audience: Audience, own_group: Group?) -> P
   norm.first_where(protection => not protection.is_kept_by(audience, own_group))
 }
 
-// Returns the nearest folder above an entry at which its audience comes within the limit. With
-// `heeds_acls`, a folder that may admit more people than its mode says is taken to be open.
+// Returns the nearest folder above an entry at which its audience comes within the norm for modes.
+// With `heeds_acls`, a folder that may admit more people than its mode says is taken to be open.
 fn closing_folder(
   drive: Drive,
   subject: Size,
   by_mode: Audience,
-  limit: Protection,
-  own_group: Group?,
+  norm: Norm,
   heeds_acls: Bool,
 ) -> Size? {
+  proved require first_lacking(norm.by_mode, by_mode, norm.own_group) is not none
+  claim if result is some(folder) {
+    is_below(drive.entries, subject, folder)
+      and turns_away(drive.entries[folder], by_mode)
+      and not (heeds_acls and has_live_acl(drive, folder))
+  }
+
   claim every groups: List<Group> {
-    if result is not none
-        and by_mode.admits(groups)
-        and can_get_to(drive.entries, groups, subject) {
-      limit.allows(groups, own_group)
+    if result is some(folder) and by_mode.admits(groups) {
+      gets_in = if heeds_acls {
+        may_get_down(drive, groups, folder, subject)
+      } else {
+        can_get_to(drive.entries, groups, subject)
+      }
+
+      if gets_in { is_within(norm.by_mode, groups, norm.own_group) }
     }
   }
 
   var at = subject, audience = by_mode
   loop {
+    invariant at == subject or is_below(drive.entries, subject, at)
+    invariant every folder in 0..at {
+      is_below(drive.entries, subject, folder) == is_below(drive.entries, at, folder)
+    }
+
+    invariant not audience.is_nobody
+      and not is_within(norm.by_mode, audience.inside, norm.own_group)
+    invariant every groups: List<Group> {
+      if audience.admits(groups) { by_mode.admits(groups) }
+    }
+
     invariant every groups: List<Group> {
       if by_mode.admits(groups) and can_get_to(drive.entries, groups, subject) {
         audience.admits(groups) and can_get_to(drive.entries, groups, at)
       }
     }
 
+    invariant every groups: List<Group> {
+      if heeds_acls and by_mode.admits(groups) and may_get_down(drive, groups, at, subject) {
+        audience.admits(groups)
+      }
+    }
+
     at = try drive.entries[at].parent
     if heeds_acls and may_admit_others(drive, at) { continue }
+    spec intruder = audience.inside
+    prove by_mode.admits(intruder) and audience.admits(intruder)
     audience = audience.narrowed(drive.entries[at], :enter)
-    if limit.is_kept_by(audience, own_group) { return at }
+    if first_lacking(norm.by_mode, audience, norm.own_group) is none {
+      prove not audience.admits(intruder)
+      prove not permits(drive.entries[at], intruder, :enter)
+      return at
+    }
   }
+}
+
+// Returns the highest folder above an entry, up to `top`, that may admit more than its mode says.
+fn highest_acl(drive: Drive, subject: Size, top: Size) -> Size? {
+  claim if result is some(folder) {
+    is_below(drive.entries, subject, folder) and has_live_acl(drive, folder)
+  }
+
+  var at = subject, found: Size? = none
+  while drive.entries[at].parent is some(parent) and parent >= top {
+    invariant every folder in 0..at {
+      is_below(drive.entries, subject, folder) == is_below(drive.entries, at, folder)
+    }
+
+    invariant if found is some(folder) {
+      is_below(drive.entries, subject, folder) and has_live_acl(drive, folder)
+    }
+
+    at = parent
+    if may_admit_others(drive, at) { found = at }
+  }
+
+  found
 }

@@ -1,6 +1,8 @@
 import ./draws { draw }
 import ./drive { Entry }
-import ./kernel_model { let_in_by_mode, members_of, really_let_in }
+import ./kernel_model {
+  folders_in_the_way, let_in_by_mode, let_through, may_be_open, members_of, really_let_in,
+}
 import ./matching
 import ./samples { Seed, drive_with_files, grown_from }
 
@@ -14,7 +16,8 @@ fn findings_after(changes: [Text]) -> List<Text> {
       verdict = match finding.verdict {
         :reachable(lacks) => "lacks {lacks}"
         :behind(folder) => "behind {drive.path(folder)}"
-        :unsure(doubt) => "unsure {doubt}"
+        :unsure(:acl(folder)) => "unsure acl {drive.path(folder)}"
+        :unsure(:other_names) => "unsure other_names"
         :public => "public"
       }
 
@@ -85,6 +88,22 @@ test "a mode that lets anyone in is a doubt if there's a hard link, even if it's
   expect findings_after(["a/25/ann 640 1 linked"]) == []
 }
 
+test "of two folders that only close together, the one with the list is named" {
+  peers = ["b/25/cy", "b/25/di", "c/25/ed", "c/25/flo"].map(path => "{path} 600 1")
+  expect findings_after(peers + ["a/25/bo 600 1", "a/25/ann 644 1", "a/25/ 750 1 acl", "a/ 705 1"])
+    == ["a/25/ann read [] unsure acl a/25/"]
+}
+
+test "a file is only safe behind the folder that makes up for all that its mode lacks" {
+  // Two of the three peers keep to group 1, and two to group 2, since a closed one counts for both.
+  peers: List<Text> = [
+    "b/25/cy 600 1", "b/25/di 600 1", "d/ 750 1", "d/25/ 750 1", "d/25/gus 640 2",
+  ]
+  ours: List<Text> = ["a/25/ann 644 1", "a/25/bo 600 1"]
+  expect findings_after(peers + ours + ["a/ 750 2"])[0] == "a/25/ann read [] behind a/"
+  expect findings_after(peers + ours + ["a/ 750 2 acl"])[0] == "a/25/ann read [] unsure acl a/"
+}
+
 fn expect_kernel_agrees(drive: Drive, store_depth: Int) {
   for index, findings in find_exposures(drive, matching.match_stores(drive, store_depth)) {
     if drive.entries[index].kind != :file {
@@ -113,6 +132,18 @@ fn expect_finding_agrees(drive: Drive, document: Size, way: Way, found: Finding?
   } else {
     expect members_of(finding.audience) == by_mode and real.size < by_mode.size
     expect (finding.verdict == :unsure(:other_names)) == is_linked
+  }
+
+  in_the_way = folders_in_the_way(drive, way, document)
+  if finding.verdict is :unsure(:acl(folder)) {
+    expect in_the_way.has(folder) and may_be_open(drive, folder)
+  }
+
+  if finding.verdict is :behind(folder) {
+    expect in_the_way.has(folder) and not may_be_open(drive, folder)
+    expect let_through(drive, by_mode, [folder]).size < by_mode.size
+    sure = in_the_way.filter(each => each >= folder and not may_be_open(drive, each))
+    expect not let_through(drive, by_mode, sure).has([])
   }
 }
 
