@@ -18,7 +18,7 @@
 - If several policies are as short, a folder keeps the file mode that it inherits if it can, and otherwise takes the tightest, so that the looser files are the exceptions.
 - An unreadable folder's own group and mode can be seen, so it may get a rule for those. A name that vanishes before it's examined is left out.
 - Branches match by their path below the store, whatever their case, spaces, hyphens and underscores. A file's name can match too.
-- A branch is matched if at least two stores have documents in it, and at least a tenth of those that have documents in the branch above. Otherwise its documents are compared as part of the branch above.
+- A branch is matched if at least two stores have documents in it, and at least a tenth of those that have documents in the branch above, which has to be matched too. Otherwise its documents are compared as part of the branch above.
 - A store's vote in a branch is the protection that more than half of its documents there have. Deeper matched branches count only if it has no other documents there.
 - A document is reachable if it lacks a protection that more than half of the other stores vote for: being for its owner only, for a certain group, or for some group.
 - A group is a store's own if that store's folder has it and no other store's does. Stores that each use their own group count as alike.
