@@ -4,6 +4,7 @@ import ./kernel_model {
   folders_in_the_way, let_in_by_mode, let_through, may_be_open, members_of, really_let_in,
 }
 import ./matching
+import ./peers_model
 import ./samples { Seed, drive_with_files, grown_from }
 
 // Returns the findings on three alike stores, after some changes.
@@ -162,6 +163,38 @@ test "verdicts agree with the kernel's rule, for any modes" (seeds: List<(Seed, 
 test "verdicts agree with the kernel's rule, on hiring drives" (seed: u64) {
   drawn = draw(seed)
   expect_kernel_agrees(drawn.drive(), drawn.store_depth)
+}
+
+fn expect_model_agrees(drive: Drive, store_depth: Int) {
+  located = peers_model.locate(drive, store_depth)
+  for index, findings in find_exposures(drive, matching.match_stores(drive, store_depth)) {
+    if drive.entries[index].kind != :file { continue }
+    for way in Way.all {
+      verdict = findings.first_where(finding => finding.way == way)?.verdict
+      match peers_model.expected_verdict(drive, located, index, way) {
+        :fine => expect verdict is none
+        :reachable(lacking) => {
+          expect verdict is some(:reachable(lacks))
+            and lacking.has(lacks)
+            and (lacks == lacking[0] or (lacks is :group(_) and lacking[0] is :group(_)))
+        }
+        :public => expect verdict == :public
+        :linked => expect verdict == :unsure(:other_names)
+        :acl => expect verdict is some(:unsure(:acl(_)))
+        :behind(folder) => expect verdict == :behind(folder)
+      }
+    }
+  }
+}
+
+test "every verdict is the one that the plain model gives" (seed: u64) {
+  drawn = draw(seed)
+  expect_model_agrees(drawn.drive(), drawn.store_depth)
+}
+
+test "the model agrees on drives with more stores" {
+  drawn = draw(u64(each(0..8)), max_stores: 25)
+  expect_model_agrees(drawn.drive(), drawn.store_depth)
 }
 
 // Otherwise the tests on drawn drives could pass without trying much.
