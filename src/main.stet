@@ -3,16 +3,9 @@
 // Reads the metadata of a hiring drive, and prints the report.
 import cli
 import io
-import ./exposure
-import ./exposure_report
 import ./groups { GroupNames }
-import ./legend
-import ./matching
-import ./places
-import ./policy
-import ./policy_report
+import ./report { Outcome }
 import ./scan
-import ./summary
 
 // Apart from the scan, the program only reads the group names, before it knows of any document.
 claim never uses files except [scan.scan, read_group_names]
@@ -31,13 +24,6 @@ data Options {
 
 Options is cli.Cli { drive as "DRIVE", groups as "--groups FILE" }
 
-table Outcome | exit_code: u8 {
-  clear       | 0
-  exposed     | 1
-  failed      | 2
-  incomplete  | 3
-}
-
 fn read_group_names(file: Path?) -> GroupNames {
   claim never uses files except [io.read]
   claim io.read.calls.size <= 1
@@ -54,20 +40,9 @@ fn read_group_names(file: Path?) -> GroupNames {
 fn survey(options: Options) -> Outcome {
   names = read_group_names(options.groups?.path())
   drive = scan.scan(options.drive.path())
-  rules = policy.infer(drive)
-  matches = matching.match_stores(drive, options.store_depth)
-  exposed = places.gather(drive, matches, exposure.find_exposures(drive, matches))
-  io.with_stdout(print => {
-    print(summary.summary_text(drive, rules, matches, exposed))
-    print(policy_report.gaps_text(drive))
-    print(policy_report.acls_text(drive))
-    print(exposure_report.places_text(drive, exposed, names, lists_all: options.all))
-    print(policy_report.policy_text(drive, rules, names))
-    print(legend.legend_text(rules))
-  })
-
-  if not drive.gaps.is_empty() { return :incomplete }
-  if exposed.all(place => place.urgency == :behind) { :clear } else { :exposed }
+  found = report.report_on(drive, names, options.store_depth, lists_all: options.all)
+  io.with_stdout(print => print(found.text))
+  found.outcome
 }
 
 fn main() -> u8 {

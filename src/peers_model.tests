@@ -3,12 +3,7 @@
 import ./access { Way }
 import ./drive { Drive }
 import ./kernel_model {
-  Account,
-  folders_above,
-  folders_in_the_way,
-  let_in_by_mode,
-  let_through,
-  may_be_open,
+  Account, folders_above, folders_in_the_way, let_in_by_mode, let_through, may_be_open,
   really_let_in,
 }
 import ./norms { Protection }
@@ -69,8 +64,15 @@ pub fn own_group(drive: Drive, store: Size) -> Int? {
 }
 
 // Strongest first.
-const protections: List<Protection> =
-  [:owner_only, :store_group, :group(0), :group(1), :group(2), :group(3), :some_group]
+const protections: List<Protection> = [
+  :owner_only,
+  :store_group,
+  :group(0),
+  :group(1),
+  :group(2),
+  :group(3),
+  :some_group,
+]
 
 fn keeps_to(let_in: [Account], protection: Protection, own: Int?) -> Bool {
   let_in.all(account => match protection {

@@ -21,14 +21,14 @@ pub data Place { urgency: Urgency, top: Size, documents: List<Size>, findings: L
 // Within an urgency, those that need no group come first, and then those with the most documents.
 pub fn gather(drive: Drive, matches: Matches, findings: [List<Finding>]) -> List<Place> {
   matched_folders = Map.of(matches.placements, each => (each.document, each.folder))
-  var places = Map<(Size?, List<Likeness>), Place>()
+  var places = Map<(Urgency, Size?, List<Likeness>), Place>()
   for document, all in findings {
     if all.is_empty() { continue }
-    parent = drive.entries[document].parent
+    folder = matched_folders.get(document) else drive.entries[document].parent
     for urgency in Urgency.all {
       here = all.filter(finding => urgency_of(finding.verdict) == urgency)
       if here.is_empty() { continue }
-      key = (matched_folders.get(document) else parent, here.map(each => likeness(drive, each)))
+      key = (urgency, folder, here.map(each => likeness(drive, each)))
       empty = Place { urgency, top: document, documents: [], findings: here }
       edit place = places.get_or_insert(key, empty)
       place.top = common_ancestor(drive, place.top, document)

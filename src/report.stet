@@ -1,0 +1,43 @@
+// Puts the whole report together, and decides the exit code.
+import ./drive { Drive }
+import ./exposure
+import ./exposure_report
+import ./groups { GroupNames }
+import ./legend
+import ./matching
+import ./places
+import ./policy
+import ./policy_report
+import ./summary
+
+pub table Outcome | exit_code: u8 {
+  clear           | 0
+  exposed         | 1
+  failed          | 2
+  incomplete      | 3
+}
+
+pub data Report { text: Text, outcome: Outcome }
+
+pub fn report_on(drive: Drive, names: GroupNames, store_depth: Int, lists_all: Bool) -> Report {
+  rules = policy.infer(drive)
+  matches = matching.match_stores(drive, store_depth)
+  exposed = places.gather(drive, matches, exposure.find_exposures(drive, matches))
+
+  var text = summary.summary_text(drive, rules, matches, exposed)
+  text.add(policy_report.gaps_text(drive))
+  text.add(policy_report.acls_text(drive))
+  text.add(exposure_report.places_text(drive, exposed, names, lists_all))
+  text.add(policy_report.policy_text(drive, rules, names))
+  text.add(legend.legend_text(rules))
+
+  outcome: Outcome = if not drive.gaps.is_empty() {
+    :incomplete
+  } else if exposed.all(place => place.urgency == :behind) {
+    :clear
+  } else {
+    :exposed
+  }
+
+  Report { text, outcome }
+}
