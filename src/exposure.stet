@@ -108,6 +108,21 @@ spec fn is_public_by_link(entries: [Entry], way: Way, document: Int) -> Bool {
     and permits(subject, [], way.right)
 }
 
+// Whether the drive has a document that needs no group, by its own name or perhaps by another.
+pub spec fn has_public_document(entries: [Entry]) -> Bool {
+  any index in 0..entries.size {
+    entries[index].kind == :file and any way: Way {
+      can(entries, [], way, index) or is_public_by_link(entries, way, index)
+    }
+  }
+}
+
+pub spec fn are_all_safe(findings: [List<Finding>]) -> Bool {
+  every each in findings {
+    every finding in each { finding.verdict is :behind(_) }
+  }
+}
+
 spec fn warns_if_public(entries: [Entry], index: Int, way: Way, findings: [Finding]) -> Bool {
   if entries.get(index)?.kind != :file { return true }
   (not can(entries, [], way, index) or findings.any(finding => warns_of(finding, way)))
@@ -136,6 +151,8 @@ pub fn find_exposures(drive: Drive, matches: Matches) -> List<List<Finding>> {
   claim every index in 0..result.size {
     every way: Way { warns_if_public(drive.entries, index, way, result[index]) }
   }
+
+  claim if has_public_document(drive.entries) { not are_all_safe(result) }
 
   routes = Routes.of(drive)
   var part_of = List.filled<Size?>(drive.entries.size, none)

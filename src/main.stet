@@ -3,6 +3,7 @@
 // Reads the metadata of a hiring drive, and prints the report.
 import cli
 import io
+import ./exposure { has_public_document }
 import ./groups { GroupNames }
 import ./report { Outcome }
 import ./scan
@@ -46,6 +47,11 @@ fn survey(options: Options) -> Outcome {
 }
 
 fn main() -> u8 {
+  // It never says that all is well of a drive with a document that needs no group.
+  claim every scan.scan(_) returned drive {
+    if has_public_document(drive.entries) { result != 0 }
+  }
+
   options = cli.read<Options>("permission-survey") catch e { return cli.report(e) }
   outcome = survey(options) catch e {
     return io.report(Outcome.failed.exit_code, "permission-survey: {e}")

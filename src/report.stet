@@ -1,6 +1,6 @@
 // Puts the whole report together, and decides the exit code.
 import ./drive { Drive }
-import ./exposure
+import ./exposure { are_all_safe, has_public_document }
 import ./exposure_report
 import ./groups { GroupNames }
 import ./legend
@@ -20,6 +20,18 @@ pub table Outcome | exit_code: u8 {
 pub data Report { text: Text, outcome: Outcome }
 
 pub fn report_on(drive: Drive, names: GroupNames, store_depth: Int, lists_all: Bool) -> Report {
+  // The outcome is incomplete just when something couldn't be read. Otherwise it's clear just when
+  // every finding is behind a closed folder.
+  claim (result.outcome == :incomplete) == not drive.gaps.is_empty()
+  claim any exposure.find_exposures(judged, _) returned findings {
+    identical(judged, drive)
+      and if drive.gaps.is_empty() {
+        result.outcome == if are_all_safe(findings) { Outcome.clear } else { Outcome.exposed }
+      }
+  }
+
+  claim if has_public_document(drive.entries) { result.outcome is :exposed | :incomplete }
+
   rules = policy.infer(drive)
   matches = matching.match_stores(drive, store_depth)
   exposed = places.gather(drive, matches, exposure.find_exposures(drive, matches))
