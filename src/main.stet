@@ -5,6 +5,7 @@ import cli
 import io
 import ./exposure { has_public_document }
 import ./groups { GroupNames }
+import ./policy_report
 import ./report { Outcome }
 import ./scan
 
@@ -50,6 +51,13 @@ fn main() -> u8 {
   // It never says that all is well of a drive with a document that needs no group.
   claim every scan.scan(_) returned drive {
     if has_public_document(drive.entries) { result != 0 }
+  }
+
+  // If a read failed, it prints the gaps and exits with 3, unless it can't print at all.
+  claim every scan.scan(_) returned drive {
+    if not drive.gaps.is_empty() and io.with_stdout never failed {
+      result == 3 and io.printed() is some(out) and out.contains(policy_report.gaps_text(drive))
+    }
   }
 
   options = cli.read<Options>("permission-survey") catch e { return cli.report(e) }

@@ -1,6 +1,9 @@
 // These tests run the real main on a simulated machine.
 import file_details
 import server/scenarios { CommandResult, main_host, run_command, start_command, write_file }
+import ./draws { draw }
+import ./kernel_model { folders_above }
+import ./report_reader { section_of }
 import ./samples { drive_of }
 import ./drive { Drive }
 
@@ -124,6 +127,96 @@ test "an unreadable branch is named, and gets no rule for what it holds" with sc
         """,
     }
   })
+}
+
+test "one name that can't be examined is unknown, and the rest of its folder is surveyed"
+    with scenarios {
+  with_drive(["./ 751 7", "a/ 751 7", "a/ann 644 7", "a/bo 666 9"], () => {
+    main_host().edit_disk(disk => { disk.denied = ["d/a/bo"] })
+    expect run_command("d") == CommandResult {
+      exit_code: 3,
+      stdout: """
+        Surveyed 3 entries. The policy has 1 rule.
+        Found 1 store, and compared 0 of 1 document with those at other stores.
+        Places to look at: 0 reachable, 1 open to anyone, 0 perhaps reachable, 0 loose behind a closed folder.
+        The survey is incomplete: 1 place couldn't be read.
+
+        UNKNOWN
+        These couldn't be read. No rule covers them, and they may hold exposed applications.
+
+          a/bo                                  access is denied
+
+        OPEN TO ANYONE
+        These need no group at all, though they don't stand out from other stores.
+
+          a/ann
+            Anyone can read it.
+
+        POLICY
+        Each rule holds for its folder and all that's below it, until a deeper rule overrides it.
+
+          ./                                    group hr, folders 0751, files 0644
+
+        MODES
+        What each mode lets its owner, its group and all others do.
+
+          folders 0751  owner: list, enter, add, remove; group: list, enter; others: enter
+          files 0644    owner: read, change; group: read; others: read
+
+        """,
+    }
+  })
+}
+
+test "what can't be read is listed as unknown, and the report says nothing else of it" (
+  seed: u64,
+  picks: List<u8>,
+) with scenarios {
+  drawn = draw(seed)
+  drive = drawn.drive()
+  entries = drive.entries
+  denied = picks.first_items(3).map(pick => 1 + Int(pick) % (entries.size - 1))
+
+  // The survey runs as the owner, who has to be able to list a folder and enter it.
+  locked = List
+    .filled_by(entries.size, index => index)
+    .filter(index => entries[index].kind == :folder and (entries[index].mode & 0o500) != 0o500)
+
+  with_drive(drawn.lines, () => {
+    main_host().edit_disk(disk => {
+      disk.denied = denied.map(index => "d/{drive.path(index).trim_suffix("/")}")
+    })
+
+    result = run_command("d --all --store-depth {drawn.store_depth}")
+    if locked.has(0) {
+      expect result.exit_code == 2 and result.stdout == ""
+      return
+    }
+
+    var unknown = List<Text>(), seen = 0
+    for index in 0..entries.size {
+      path = drive.path(index)
+      if folders_above(drive, index).any(above => denied.has(above) or locked.has(above)) {
+        expect not result.stdout.words().has(path)
+      } else if denied.has(index) {
+        prefix = if entries[index].parent == 0 { "./" } else { "" }
+        unknown.push(prefix + path.trim_suffix("/"))
+        expect not rules_in(result.stdout).words().has(path)
+      } else {
+        seen += 1
+        if locked.has(index) { unknown.push(path) }
+      }
+    }
+
+    listed = section_of(result.stdout, "UNKNOWN").map(line => Text(line.trim().cut(' ').0))
+    expect listed.sorted() == unknown.sorted()
+    expect (result.exit_code == 3) == not unknown.is_empty()
+    expect result.stdout.starts_with("Surveyed {seen} entr")
+  })
+}
+
+fn rules_in(report: Str) -> Text {
+  (section_of(report, "POLICY") + section_of(report, "EXCEPTIONS")).join("\n")
 }
 
 test "an exposure sets the exit code, at the depth where the stores are" with scenarios {

@@ -75,6 +75,11 @@ fn describe_change(label: Str, value: Str, replaced: Text?) -> Text {
 }
 
 pub fn gaps_text(drive: Drive) -> Text {
+  // Each gap has its line under the heading.
+  claim every gap in drive.gaps {
+    result.starts_with("\nUNKNOWN\n") and result.contains(describe_gap(drive, gap))
+  }
+
   section(
     "UNKNOWN",
     "These couldn't be read. No rule covers them, and they may hold exposed applications.",
@@ -83,6 +88,8 @@ pub fn gaps_text(drive: Drive) -> Text {
 }
 
 fn describe_gap(drive: Drive, gap: Gap) -> Text {
+  claim result.starts_with("  {quoted(drive.path(gap.folder) + (gap.name else ""))}")
+
   folder = drive.path(gap.folder)
   if gap.name is some(name) {
     row(quoted(folder + name), gap.reason)

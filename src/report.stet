@@ -32,16 +32,21 @@ pub fn report_on(drive: Drive, names: GroupNames, store_depth: Int, lists_all: B
 
   claim if has_public_document(drive.entries) { result.outcome is :exposed | :incomplete }
 
+  claim result.text.contains(policy_report.gaps_text(drive))
+
   rules = policy.infer(drive)
   matches = matching.match_stores(drive, store_depth)
   exposed = places.gather(drive, matches, exposure.find_exposures(drive, matches))
 
-  var text = summary.summary_text(drive, rules, matches, exposed)
-  text.add(policy_report.gaps_text(drive))
+  head = summary.summary_text(drive, rules, matches, exposed)
+  gaps = policy_report.gaps_text(drive)
+  spec start = head.size
+  var text = head + gaps
   text.add(policy_report.acls_text(drive))
   text.add(exposure_report.places_text(drive, exposed, names, lists_all))
   text.add(policy_report.policy_text(drive, rules, names))
   text.add(legend.legend_text(rules))
+  prove appears_at(text, gaps, start)  // Without this, the search is long.
 
   outcome: Outcome = if not drive.gaps.is_empty() {
     :incomplete

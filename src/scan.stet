@@ -8,6 +8,19 @@ import ./drive { Drive, Entry, Gap, Kind }
 // A folder that's being read. Its remaining names are in reverse order.
 type Visit { index: Size, folder: io.Folder, remaining: List<Text> }
 
+spec fn has_failed_read() -> Bool {
+  file_details.metadata_in failed _
+    or file_details.metadata_of failed _
+    or io.Folder.subfolder failed _
+    or open_unless_replaced failed _
+    or io.Folder.list_names failed _
+}
+
+spec fn holds_nothing(entries: [Entry], gap: Gap) -> Bool {
+  gap.folder < entries.size
+    and (gap.name is not none or entries.all(entry => entry.parent != gap.folder))
+}
+
 // Fails only if the drive's own folder can't be read. Any other trouble leaves a gap.
 pub fn scan(path: Path) -> Drive {
   // It opens nothing but folders, and changes nothing.
@@ -20,11 +33,33 @@ pub fn scan(path: Path) -> Drive {
     file_details.attributes,
   ]
 
+  // No failed read goes unrecorded, and there's no gap without one.
+  claim if succeeds { result.gaps.is_empty() == not has_failed_read() }
+  claim if succeeds {
+    every file_details.metadata_in(_, name) failed _ { result.gaps.any(gap => gap.name == name) }
+  }
+
+  // Nothing is recorded in a folder that couldn't be read, so `infer` has nothing to guess from.
+  claim if succeeds {
+    every gap in result.gaps { holds_nothing(result.entries, gap) }
+  }
+
   top = io.Folder.open_to_read(path)
   var drive = Drive.new(), visits = List<Visit>()
   index = drive.add(entry_of(".", none, file_details.metadata_of(top)))
   visits.push(begin_visit(edit drive, index, top))
   while edit visits.last() is some(visit) {
+    invariant drive.gaps.is_empty() == not has_failed_read()
+    invariant every file_details.metadata_in(_, name) failed _ {
+      drive.gaps.any(gap => gap.name == name)
+    }
+
+    invariant every gap in drive.gaps { holds_nothing(drive.entries, gap) }
+    invariant every open in visits {
+      open.index < drive.entries.size
+        and drive.gaps.all(gap => gap.name is not none or gap.folder != open.index)
+    }
+
     name = visit.remaining.pop() else {
       _ = visits.pop()
       continue
@@ -51,6 +86,27 @@ fn may_have_acl(folder: io.Folder) -> Bool {
 
 // Records one name, unless it has gone since it was listed. Returns a visit if it can be entered.
 fn examine(edit drive: Drive, visit: Visit, name: Str) -> Visit? {
+  // The gap is for the name if that couldn't be examined, and otherwise for the folder that it
+  // names.
+  claim if file_details.metadata_in failed _ {
+    drive.gaps.last() is some(gap) and gap.folder == visit.index and gap.name == name
+  } else if has_failed_read() {
+    drive.gaps.last() is some(gap)
+      and gap.name is none
+      and drive.entries.get(gap.folder) is some(entry)
+      and entry.parent == visit.index
+      and entry.name == name
+      and entry.kind == :folder
+  }
+
+  claim if has_failed_read() {
+    result is none
+      and drive.gaps.size == (old drive.gaps).size + 1
+      and (old drive.gaps).is_prefix_of(drive.gaps)
+  } else {
+    drive.gaps == old drive.gaps
+  }
+
   found = file_details.metadata_in(visit.folder, name) catch e {
     drive.gaps.push(Gap { folder: visit.index, name, reason: reason_for(e) })
     return none

@@ -62,7 +62,10 @@ test "a name that can't be examined is a gap" {
 test "whichever call fails, nothing goes missing without a gap" {
   Fs.failing_calls = [each(0..40)]
   drive = scan("d") catch _ { return }
-  expect drive.entries.size == 7 or not drive.gaps.is_empty()
+  unknown = drive.gaps.map(gap => drive.path(gap.folder).trim_prefix("./") + (gap.name else ""))
+  for path in ["./", "a/", "a/cv", "a/x/", "a/x/cv", "b/", "b/cv"] {
+    expect paths_in(drive).has(path) or unknown.any(branch => path.starts_with(branch))
+  }
 }
 
 test "a folder that was replaced after it was examined isn't entered" {
