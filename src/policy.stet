@@ -55,9 +55,28 @@ pub spec fn reproduces(entries: [Entry], rules: [Settings?]) -> Bool {
     and every index in 0..entries.size { describes(applied(entries, rules, index), entries[index]) }
 }
 
+spec fn changes_all(rule: Settings, inherited: Settings) -> Bool {
+  (rule.group is none or rule.group != inherited.group)
+    and (rule.folder_mode is none or rule.folder_mode != inherited.folder_mode)
+    and (rule.file_mode is none or rule.file_mode != inherited.file_mode)
+}
+
 pub fn infer(drive: Drive) -> Policy {
   // Applying the rules gives every entry the group and mode that it was seen with.
   claim reproduces(drive.entries, result.rules)
+
+  // The report says what a rule overrides, and takes that from `in_force`.
+  claim result.in_force.size == drive.entries.size
+  claim every index in 0..drive.entries.size {
+    result.in_force[index] == applied(drive.entries, result.rules, index)
+  }
+
+  // A rule only sets what would otherwise be different.
+  claim every index in 0..drive.entries.size {
+    if result.rules[index] is some(rule) and drive.entries[index].parent is some(parent) {
+      changes_all(rule, result.in_force[parent])
+    }
+  }
 
   // A folder in which nothing was seen gets no rule for the files that it may hold.
   claim every index in 0..drive.entries.size {

@@ -81,17 +81,34 @@ def unquote(path):
     return re.sub(rb"\\x(..)|\\(.)", lambda m: m[2] or bytes([int(m[1], 16)]), path[1:-1])
 
 
-def read_rules(sections):
-    rules, path_pattern = {}, rb'"(?:[^"\\]|\\.)*"|\S+'
+def read_listings(sections):
+    """Returns, for each rule as it's printed, what it sets, what it says it overrides, and where."""
+    listings, path_pattern = [], rb'"(?:[^"\\]|\\.)*"|\S+'
     for line in (sections[b"POLICY"] + sections[b"EXCEPTIONS"]).splitlines():
         paths = re.findall(path_pattern, line) if line.startswith(b"      ") else []
         if found := re.fullmatch(rb"  (?:each of these .*?:|(%s))  +(.*)" % path_pattern, line):
-            pairs = re.findall(rb"(group|folders|files|mode) (\d+)", found[2])
-            settings = {name.replace(b"mode", b"files"): value for name, value in pairs}
+            text = found[2].replace(b"mode", b"files")
+            parts = [re.fullmatch(rb"(\w+) (\d+)(?: \(not (\d+)\))?", x) for x in text.split(b", ")]
+            settings = {part[1]: part[2] for part in parts}
+            listings.append((settings, {part[1]: part[3] for part in parts if part[3]}, []))
             paths = [found[1]] if found[1] else []
         for path in paths:
-            rules[os.path.normpath(b"drive/" + unquote(path))] = settings
-    return rules
+            listings[-1][2].append(os.path.normpath(b"drive/" + unquote(path)))
+    return listings
+
+
+def inherited_at(path, rules):
+    parent = os.path.dirname(path)
+    return {**inherited_at(parent, rules), **rules.get(parent, {})} if parent else {}
+
+
+def check_overrides(listings, rules):
+    """A rule says what it overrides just when that's the same at all of its places."""
+    for settings, said, paths in listings:
+        inherited = [inherited_at(path, rules) for path in paths]
+        replaced = [{name: each[name] for name in settings if name in each} for each in inherited]
+        assert said == (replaced[0] if replaced.count(replaced[0]) == len(paths) else {}), paths
+    assert {name for _, said, _ in listings for name in said} >= {b"folders", b"files"}
 
 
 def check_branch(path, rules, inherited):
@@ -117,7 +134,9 @@ assert set(masks) == {IS_FOLDER | OPEN, IS_FOLDER | ACCESS, IS_FOLDER | CLOSE_UN
 
 summary, *rest = re.split(rb"\n([A-Z][A-Z, ]+)\n", result.stdout)
 sections = dict(zip(rest[::2], rest[1::2]))
-rules = read_rules(sections)
+listings = read_listings(sections)
+rules = {path: settings for settings, _, paths in listings for path in paths}
+check_overrides(listings, rules)
 count = check_branch(b"drive", rules, {})
 assert summary.decode().startswith(f"Surveyed {count:,} entries. The policy has {len(rules):,} rules.")
 

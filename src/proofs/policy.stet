@@ -285,6 +285,10 @@ proof fn is_best(
 ) {
   require is_inferred(entries, favorites, rules, in_force)
   claim reproduces(entries, rules)
+  claim every index in 0..entries.size { in_force[index] == applied(entries, rules, index) } by {
+    is_exact(entries, favorites, rules, in_force, index)
+  }
+
   claim every index in 0..entries.size {
     if entries[index].kind == :folder and entries.all(entry => entry.parent != index) {
       rules[index]?.file_mode is none
