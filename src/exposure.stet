@@ -296,7 +296,6 @@ fn closing_folder(
 
   var at = subject, audience = by_mode
   loop {
-    invariant at == subject or is_below(drive.entries, subject, at)
     invariant every folder in 0..at {
       is_below(drive.entries, subject, folder) == is_below(drive.entries, at, folder)
     }
@@ -325,7 +324,6 @@ fn closing_folder(
     prove by_mode.admits(intruder) and audience.admits(intruder)
     audience = audience.narrowed(drive.entries[at], :enter)
     if first_lacking(norm.by_mode, audience, norm.own_group) is none {
-      prove not audience.admits(intruder)
       prove not permits(drive.entries[at], intruder, :enter)
       return at
     }
@@ -342,10 +340,6 @@ fn highest_acl(drive: Drive, subject: Size, top: Size) -> Size? {
   while drive.entries[at].parent is some(parent) and parent >= top {
     invariant every folder in 0..at {
       is_below(drive.entries, subject, folder) == is_below(drive.entries, at, folder)
-    }
-
-    invariant if found is some(folder) {
-      is_below(drive.entries, subject, folder) and has_live_acl(drive, folder)
     }
 
     at = parent

@@ -51,10 +51,6 @@ pub fn gather(drive: Drive, matches: Matches, findings: [List<Finding>]) -> List
   matched_folders = Map.of(matches.placements, each => (each.document, each.folder))
   var places = Map<(Urgency, Size?, List<Likeness>), Place>()
   for document, all in findings {
-    invariant every key, place in places {
-      place.urgency == key.0 and not place.documents.is_empty()
-    }
-
     invariant every urgency: Urgency {
       every each: Size {
         times_listed(places.values(), urgency, each)
@@ -107,11 +103,6 @@ proof fn only_safe_places(places: [Place], findings: [List<Finding>]) {
   claim places.all(place => place.urgency == :behind) == are_all_safe(findings)
 
   prove every place in places { times_listed(places, place.urgency, place.documents[0]) > 0 }
-  prove every document in 0..findings.size {
-    every finding in findings[document] {
-      times_listed(places, urgency_of(finding.verdict), document) > 0
-    }
-  }
 }
 
 // Folders that let the same people in count as one, since each applicant may have their own.

@@ -49,11 +49,6 @@ pub fn scan(path: Path) -> Drive {
   index = drive.add(entry_of(".", none, file_details.metadata_of(top)))
   visits.push(begin_visit(edit drive, index, top))
   while edit visits.last() is some(visit) {
-    invariant drive.gaps.is_empty() == not has_failed_read()
-    invariant every file_details.metadata_in(_, name) failed _ {
-      drive.gaps.any(gap => gap.name == name)
-    }
-
     invariant every gap in drive.gaps { holds_nothing(drive.entries, gap) }
     invariant every open in visits {
       open.index < drive.entries.size

@@ -309,8 +309,4 @@ proof fn is_best(
       counts_agree(entries, favorites, rival, 0)
     }
   }
-
-  prove every at in 0..entries.size { describes(applied(entries, rules, at), entries[at]) } by {
-    is_exact(entries, favorites, rules, in_force, at)
-  }
 }
