@@ -168,6 +168,13 @@ test "one name that can't be examined is unknown, and the rest of its folder is 
   })
 }
 
+test "a folder's rule still holds for what's inside if just one name is unknown" with scenarios {
+  with_drive(["./ 750 7", "a/ 700 7", "a/ann 600 7", "a/bo 600 7"], () => {
+    main_host().edit_disk(disk => { disk.denied = ["d/a/bo"] })
+    expect section_of(run_command("d").stdout, "POLICY")[1].ends_with("(not 0750), files 0600")
+  })
+}
+
 test "what can't be read is listed as unknown, and the report says nothing else of it" (
   seed: u64,
   picks: List<u8>,
@@ -231,6 +238,13 @@ test "an exposure sets the exit code, at the depth where the stores are" with sc
     expect result.stdout.contains("Found 2 stores, and compared 2 of 2 documents")
     expect result.stdout.contains("  east/a/1\n    Anyone in hr can change it.")
     expect run_command("d --store-depth 0").exit_code == 2
+  })
+}
+
+test "--all names every exposed document" with scenarios {
+  with_drive(["./ 751 7", "a 644 7", "b 644 7", "c 644 7", "d 644 7"], () => {
+    expect section_of(run_command("d").stdout, "OPEN TO ANYONE").last() == "      and 1 more"
+    expect section_of(run_command("d --all").stdout, "OPEN TO ANYONE").last() == "      d"
   })
 }
 

@@ -2,7 +2,7 @@ import ./access { Way }
 import ./draws { draw }
 import ./exposure { Finding, Verdict }
 import ./kernel_model { let_in_by_mode, may_be_open, really_let_in }
-import ./report_reader { PrintedPlace, Statement, places_in, read_sentence }
+import ./report_reader { PrintedPlace, Statement, places_in, read_sentence, section_of }
 import ./samples { drive_with_files }
 
 const titles: List<Text> = [
@@ -151,4 +151,24 @@ test "the short report has the same places, and counts the documents that it doe
       PrintedPlace { ..place, documents, unnamed: place.count - documents.size }
     })
   }
+}
+
+test "files are gathered by their folder, even if their names match or they're in no store" {
+  paths: List<Text> = ["a/x/cv", "a/x/id", "b/x/cv", "b/x/id", "c/x/cv", "c/x/id"]
+  report = report_of(drive_with_files(paths, ["a/x/cv 644 1", "a/x/id 644 1"]))
+  expect places_in(report.text, "LOOSE, BEHIND A CLOSED FOLDER").map(place => place.top) == ["a/x/"]
+
+  memos = drive_with_files(["east/memo", "west/memo"], ["east/memo 644 1", "west/memo 644 1"])
+  text = report_of(memos, store_depth: 2).text
+  expect places_in(text, "LOOSE, BEHIND A CLOSED FOLDER").map(place => place.top)
+    == ["east/memo", "west/memo"]
+}
+
+test "every folder with an access control list is in a branch that's said to have them" (
+  seed: u64,
+) {
+  drive = draw(seed).drive()
+  listed = section_of(report_of(drive).text, "ACCESS CONTROL LISTS").map(line => Text(line.trim()))
+  for path in listed { expect drive.acl_folders.has(index_of(drive, path)) }
+  for folder in drive.acl_folders { expect listed.any(top => is_in(drive.path(folder), top)) }
 }

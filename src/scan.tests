@@ -33,6 +33,8 @@ test "both names of a hard link are marked" {
   file_details.make_hard_link("d/a/cv", "d/copy")
   expect scan("d").entries.filter(entry => entry.has_other_names).map(entry => entry.name)
     == ["cv", "copy"]
+  file_details.make_hard_link("d/a/cv", "outside/third")
+  expect scan("d").entries.count(entry => entry.has_other_names) == 2
 }
 
 test "a folder counts as having an access control list unless the disk says that it hasn't" {
