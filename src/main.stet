@@ -60,6 +60,19 @@ fn main() -> u8 {
     }
   }
 
+  // It prints the report and nothing else, and exits with the code that README.md gives.
+  claim every report.report_on(_) returned found {
+    if io.with_stdout never failed {
+      io.printed() == found.text.bytes
+        and result == match found.outcome {
+          :clear => 0
+          :exposed => 1
+          :failed => 2
+          :incomplete => 3
+        }
+    }
+  }
+
   options = cli.read<Options>("permission-survey") catch e { return cli.report(e) }
   outcome = survey(options) catch e {
     return io.report(Outcome.failed.exit_code, "permission-survey: {e}")
