@@ -54,21 +54,40 @@ Four kinds of access are compared: reading a document, changing it, removing or 
 - PERHAPS REACHABLE: loose files whose closed folder may be bypassed, by a hard link or an access control list.
 - ACCESS CONTROL LISTS: branches whose folders have POSIX lists, where modes don't tell the whole story.
 
-The survey judges by groups and modes, for accounts other than root and the owners. It doesn't see a file's own access control list, NFSv4 or Samba rights, or who is in a group. NOTES.md has the rules for matching and comparing branches.
+The survey judges by groups and modes, for accounts other than root and the owners. It doesn't see a file's own access control list, NFSv4 or Samba rights, a share or a mount that leads straight into a closed folder, or who is in a group. NOTES.md has the rules for matching and comparing branches.
 
 ## What's proved
-- Applying the inferred rules gives every entry that was seen its exact group, and every file and folder its exact mode.
+The proofs are about the drive as the scan recorded it, and about runs that finish. They take the kernel's rule for modes as src/access.stet states it.
+
+**The policy.** These stop at the inferred rules, before they're put into words.
+- Applying the rules gives every entry that was seen its exact group, and every file and folder its exact mode.
 - No policy with fewer rules does that.
-- A folder in which nothing was seen gets no rule for files.
+- What a rule is taken to override, as in "(not 0750)", is what the rules above it give, and differs from what it sets.
+
+**Exposed documents.** These stop at the findings and the places that they're gathered into, before they're put into words.
 - For a document that's found reachable or open to anyone, the accounts that are named are exactly those that its mode and its folders' modes let through.
-- For one that's found loose, its mode lets in an account that the folders above it keep out.
-- Given what most other stores allow, a document is found reachable just when someone else can get at it. Working out what they allow is only tested.
-- A document that an account can get at without any group is always found reachable or open to anyone.
-- The scan's only file operations are to open a folder, list it and read metadata. Nothing else is read but the group names, and no file is written.
+- For one that's found loose, they're exactly those that its mode lets in, and the folders above it keep out at least one of them.
+- A file is never called safe from reading or changing if it has a hard link. The folder that it's said to be behind is above it, has no access control list that could open it, and turns away someone whom the mode lets in. Nobody gets from there to the file without a group, whatever the lists in between allow.
+- A file that's perhaps reachable does have a hard link, or the folder that's named is above it and has a list.
+- Given what most other stores allow, a document is found reachable just when someone else can get at it. Given their modes, one whose mode lets someone else in always has a finding, and is called safe only if all such accounts are stopped by the named folder or those below it, whatever any list allows. Working out what the other stores allow is only tested.
+- A document that an account can get at without any group is always found reachable or open to anyone. If only its folders prevent that and it has a hard link, it's at least perhaps reachable. In neither case is the exit code 0.
+- A document is gathered once into each section that its findings call for, and into no other.
+
+**Unreadable branches and the exit code.**
+- Whenever the scan fails to examine a name, or to open or list a folder, it records that name or folder as unknown. Each of those gets a line that starts with its path, under UNKNOWN, and the exit code is 3. How a path is spelled is only tested.
+- Nothing is recorded inside a folder that couldn't be read, and a folder in which nothing was seen gets no rule for files.
+- If all could be read, the exit code is 0 just when every finding is behind a closed folder, and otherwise 1.
+- What's said here of lines and of codes 0, 1 and 3 holds if the report can be printed. If the drive's own folder can't be read, there's no report.
+
+**Privacy.** The scan's only file operations are to open a folder, list it and read metadata. Nothing else is read but the group names, and no file is written.
+
+## What's checked at run time
+If a loose file isn't reachable, its folders have to make up for all that its mode lacks. The program checks that for each loose file that needs a folder named, and would stop without a report if it were false.
 
 ## What's only tested
-- Reading the drive, and noticing the branches that can't be read. The unreadable cases run on a simulated disk.
-- Matching branches, choosing which files count as loose and which folder to name, and the doubts about hard links and access control lists.
-- Gathering the findings into places, and printing the report. A script reads the printed policy back and applies it to 50,000 real entries, and has the kernel confirm, in two of their folders, that no file was opened.
+- Reading the drive: that every entry is recorded, with its real group, mode, hard links and access control list. The unreadable cases run on a simulated disk.
+- Matching branches and working out the peers' norms. On drawn drives, every verdict for all four kinds of access is compared with a slow model of NOTES.md (src/peers_model.tests), and with a separate model of the kernel's rule. No test uses a second real account.
+- Putting the places into words. On drawn drives, the report is read back: each finding has to be there once, in its section, under sentences that are true of that document.
+- Putting the policy into words. A script reads it back, with each "(not …)", and applies it to 50,000 real entries. It also has the kernel confirm, in two of their folders, that no file was opened.
 
 A million entries take about 4 seconds and 350 MB, once the system has their metadata cached.
