@@ -48,6 +48,11 @@ fn survey(options: Options) -> Outcome {
 }
 
 fn main() -> u8 {
+  // Unless the command line stops it or the survey fails, it reports on the drive that it scanned.
+  claim cli.read failed _ or (survey failed _ and result == 2) or any scan.scan(_) returned drive {
+    any report.report_on(reported) returned _ { identical(reported, drive) }
+  }
+
   // It never says that all is well of a drive with a document that needs no group.
   claim every scan.scan(_) returned drive {
     if has_public_document(drive.entries) { result != 0 }

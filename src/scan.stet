@@ -39,6 +39,11 @@ pub fn scan(path: Path) -> Drive {
     every file_details.metadata_in(_, name) failed _ { result.gaps.any(gap => gap.name == name) }
   }
 
+  // Each gap that `examine` records is kept.
+  claim if succeeds {
+    every examine(so_far) returned _ { so_far.gaps.is_prefix_of(result.gaps) }
+  }
+
   // Nothing is recorded in a folder that couldn't be read, so `infer` has nothing to guess from.
   claim if succeeds {
     every gap in result.gaps { holds_nothing(result.entries, gap) }
