@@ -172,3 +172,11 @@ test "every folder with an access control list is in a branch that's said to hav
   for path in listed { expect drive.acl_folders.has(index_of(drive, path)) }
   for folder in drive.acl_folders { expect listed.any(top => is_in(drive.path(folder), top)) }
 }
+
+test "a store whose folder alone has group 1 still counts as keeping its documents to group 1" {
+  stores: List<Text> = ["a/ 711 1", "b/ 711 0", "c/ 711 0"]
+  report = report_of(drive_with_files(["a/ann", "b/bo", "c/cy", "c/di"], stores + ["c/cy 640 2"]))
+  expect section_of(report.text, "REACHABLE")
+    == ["  c/cy", "    Anyone in 2 can read it. Most other stores allow only group 1."]
+  expect report.outcome == :exposed
+}
