@@ -46,6 +46,31 @@ pub fn draw(seed: u64, max_stores: Int = 5) -> Draw {
   Draw { lines: artist.lines, store_depth: if has_regions { 2 } else { 1 } }
 }
 
+// Draws three to seven stores that each have a folder for one season. No two documents share a
+// name.
+pub fn draw_chain(seed: u64) -> Drive {
+  var rng = random.new(seed)
+  store_mode = folder_modes[rng.below(folder_modes.size)]
+  folder_mode = folder_modes[rng.below(folder_modes.size)]
+  file_mode = file_modes[rng.below(file_modes.size)]
+  file_group = rng.between(1, 2)
+  untidiness = [0.05, 0.2][rng.below(2)]
+  has_assorted_groups = rng.chance(0.5)
+
+  var artist = Artist { rng, folder_mode, file_mode, untidiness }
+  artist.add_folder("./", 0o755, 0)
+  for store in 0..artist.rng.between(3, 7) {
+    store_group = if has_assorted_groups { artist.rng.below(4) } else { 1 }
+    artist.add_folder("store{store}/", store_mode, store_group)
+    artist.add_folder("store{store}/25/", folder_mode, 1)
+    for _ in 0..artist.rng.between(1, 3) {
+      artist.add_file("store{store}/25/n{artist.lines.size}", file_group)
+    }
+  }
+
+  drive_of(artist.lines)
+}
+
 fn Artist.add_branch(edit self, path: Str, group: Int, levels: Int) {
   @add_folder(path, @folder_mode, group)
   var names = Set<Text>()
