@@ -22,7 +22,7 @@
 - A branch is matched if at least two stores have documents in it, and at least a tenth of those that have documents in the branch above, which has to be matched too. Otherwise its documents are compared as part of the branch above.
 - A store's vote in a branch is the protection that more than half of its documents there have. Deeper matched branches count only if it has no other documents there, and then each brings the documents that it votes by.
 - A document is reachable if it lacks a protection that more than half of the other stores vote for: being for its owner only, for a certain group, or for some group.
-- A group is a store's own if that store's folder has it and no other store's does. Stores that each use their own group count as alike. So a store votes for "its own group", and never for that group by name.
+- A group is a store's own if that store's folder has it and no other store's does. Stores that each use their own group count as alike. Such a store can also help to make a majority for its group by name. If that majority depends on it, a document passes by needing either that group or its own store's.
 - A different group counts as an exposure, even if it has fewer members.
 - A mode is loose if it lacks a protection that most other stores' modes have, or if it needs no group and most other stores' modes aren't as open. If the file has a hard link, a mode that needs no group is always loose.
 - A loose file is said to be behind the nearest folder that, with those below it, makes up for all that its mode lacks. A folder whose access control list may let more people in doesn't count. If the file needs such a folder, it's perhaps reachable, and a folder with a list is named.

@@ -165,6 +165,12 @@ test "verdicts agree with the kernel's rule, on hiring drives" (seed: u64) {
   expect_kernel_agrees(drawn.drive(), drawn.store_depth)
 }
 
+table are_as_strong(first: Protection, second: Protection) -> Bool {
+  :group(_)        | :group(_)        => true
+  :group_or_own(_) | :group_or_own(_) => true
+  _                | _                => first == second
+}
+
 fn expect_model_agrees(drive: Drive, store_depth: Int) {
   located = peers_model.locate(drive, store_depth)
   for index, findings in find_exposures(drive, matching.match_stores(drive, store_depth)) {
@@ -176,7 +182,7 @@ fn expect_model_agrees(drive: Drive, store_depth: Int) {
         :reachable(lacking) => {
           expect verdict is some(:reachable(lacks))
             and lacking.has(lacks)
-            and (lacks == lacking[0] or (lacks is :group(_) and lacking[0] is :group(_)))
+            and are_as_strong(lacks, lacking[0])
         }
         :public => expect verdict == :public
         :linked => expect verdict == :unsure(:other_names)

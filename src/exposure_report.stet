@@ -102,7 +102,7 @@ fn describe_limit(limit: Protection, names: GroupNames) -> Text {
   match limit {
     :owner_only => "the owner"
     :store_group => "a group that's theirs alone"
-    :group(group) => "group {names.name(group)}"
+    :group(group) | :group_or_own(group) => "group {names.name(group)}"
     :some_group => "a group"
   }
 }

@@ -5,8 +5,9 @@ import ./drive { Group }
 import ./matching { Matches, Placement }
 
 // A limit on who has access, strongest first. `store_group` lets stores that each have a group of
-// their own be compared.
-pub type Protection = owner_only | store_group | group(Group) | some_group
+// their own be compared. `group_or_own` is what the store that owns a group has in common with
+// others that use it.
+pub type Protection = owner_only | store_group | group(Group) | group_or_own(Group) | some_group
 
 // Whether an account in these groups is within the limit, in a store with this group of its own.
 pub spec fn Protection.allows(self, groups: [Group], own_group: Group?) -> Bool {
@@ -14,6 +15,7 @@ pub spec fn Protection.allows(self, groups: [Group], own_group: Group?) -> Bool 
     :owner_only => false
     :store_group => own_group is some(group) and groups.has(group)
     :group(group) => groups.has(group)
+    :group_or_own(group) => groups.has(group) or (own_group is some(own) and groups.has(own))
     :some_group => groups.size > 0
   }
 }
@@ -29,6 +31,7 @@ pub fn Protection.is_kept_by(self, audience: Audience, own_group: Group?) -> Boo
     :owner_only => false
     :store_group => own_group is some(group) and audience.inside.has(group)
     :group(group) => audience.inside.has(group)
+    :group_or_own(group) => audience.inside.any(each => each == group or each == own_group)
     :some_group => not audience.inside.is_empty()
   }
 }
@@ -38,7 +41,8 @@ fn Protection.weakness(self) -> Int {
     :owner_only => 0
     :store_group => 1
     :group(_) => 2
-    :some_group => 3
+    :group_or_own(_) => 3
+    :some_group => 4
   }
 }
 
@@ -48,6 +52,7 @@ fn protections_of(audience: Audience, own_group: Group?) -> List<Protection> {
   var found = List<Protection>()
   for group in audience.inside {
     found.push(if group == own_group { :store_group } else { :group(group) })
+    found.push(:group_or_own(group))
   }
 
   if not found.is_empty() { found.push(:some_group) }

@@ -71,6 +71,10 @@ const protections: List<Protection> = [
   :group(1),
   :group(2),
   :group(3),
+  :group_or_own(0),
+  :group_or_own(1),
+  :group_or_own(2),
+  :group_or_own(3),
   :some_group,
 ]
 
@@ -79,6 +83,7 @@ fn keeps_to(let_in: [Account], protection: Protection, own: Int?) -> Bool {
     :owner_only => false
     :store_group => own is some(group) and account.has(group)
     :group(group) => account.has(group)
+    :group_or_own(group) => account.has(group) or account.has(own else group)
     :some_group => account != []
   })
 }
@@ -96,8 +101,9 @@ fn voters(all: [Located], store: Size, branch: [Text]) -> List<Size> {
 fn vote(documents: [List<Account>], own: Int?) -> List<Protection> {
   protections.filter(protection => {
     is_own = own is some(group) and protection == :group(group)
+    needed: Protection = if protection is :group_or_own(group) { :group(group) } else { protection }
     holders = documents.count(let_in => {
-      let_in.is_empty() or (keeps_to(let_in, protection, own) and not is_own)
+      let_in.is_empty() or (keeps_to(let_in, needed, own) and not is_own)
     })
 
     holders * 2 > documents.size

@@ -76,7 +76,8 @@ fn expect_true_of(drive: Drive, place: PrintedPlace, path: Str, findings: [Findi
     expect said.rest == match finding.verdict {
       :reachable(:owner_only) => ". Most other stores allow only the owner."
       :reachable(:store_group) => ". Most other stores allow only a group that's theirs alone."
-      :reachable(:group(group)) => ". Most other stores allow only group {group}."
+      :reachable(:group(group) | :group_or_own(group)) =>
+        ". Most other stores allow only group {group}."
       :reachable(:some_group) => ". Most other stores allow only a group."
       :public => "."
       :unsure(:other_names) => " by another name (a hard link), wherever that is."
