@@ -181,3 +181,14 @@ test "a store whose folder alone has group 1 still counts as keeping its documen
     == ["  c/cy", "    Anyone in 2 can read it. Most other stores allow only group 1."]
   expect report.outcome == :exposed
 }
+
+test "a way around the folder that a file relies on is a doubt, even if its peers' modes match" {
+  (mode, way_around) = each(("640 2", "c/cy 640 2 linked"), ("644 1", "c/ 750 1 acl"))
+  paths: List<Text> = ["a/ann", "b/bo", "c/cy"]
+  alike = paths.map(path => "{path} {mode}")
+  expect report_of(drive_with_files(paths, alike)).outcome == :clear
+
+  report = report_of(drive_with_files(paths, alike + [way_around]))
+  expect named_under(report, "PERHAPS REACHABLE") == ["c/cy"]
+  expect report.outcome == :exposed
+}
