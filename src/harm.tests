@@ -3,7 +3,7 @@ import ./access { Way }
 import ./draws { draw_chain }
 import ./drive { Drive }
 import ./exposure
-import ./kernel_model { Account, folders_above, really_let_in }
+import ./kernel_model { Account, folders_above, possibly_let_in, really_let_in }
 import ./matching
 import ./peers_model { own_group }
 
@@ -47,6 +47,16 @@ test "a document that lets in people whom most other stores shut out is reachabl
   for way in Way.all {
     for document in standing_out(drive, each => really_let_in(drive, way, each)) {
       expect findings[document].any(each => each.way == way and each.verdict is :reachable(_))
+    }
+  }
+}
+
+test "one that a list or a link may open to them is neither left out nor called safe" (seed: u64) {
+  drive = draw_chain(seed)
+  findings = exposure.find_exposures(drive, matching.match_stores(drive, 1))
+  for way in Way.all {
+    for document in standing_out(drive, each => possibly_let_in(drive, way, each)) {
+      expect findings[document].any(each => each.way == way and each.verdict is not :behind(_))
     }
   }
 }
