@@ -4,7 +4,7 @@
 - **What is one rule?** Here it is one place, with any of a group, a mode for folders and a mode for files. It covers that entry and everything below it. There's no rule for "this folder only", so a folder that differs from its subfolders costs a rule for each of them.
 - **Which folders are stores, and which files are applications?** Each folder directly in the drive is taken for a store, unless the user gives another depth. Every file is taken for an application, since none may be opened to find out.
 - **Do the folders above the drive count as closed?** No. A share or a mount can lead straight to the drive, so counting them could call a reachable file safe.
-- **How far should a hard link or an access control list be doubted?** The survey can't tell where a file's other names are. So a hard-linked file whose mode needs no group is always reported, even if the other name is only in a backup. If its mode needs a group and is no looser than its peers', it isn't. A folder's list casts doubt only on files that are loose anyway, since it lets in only the users and groups that it names.
+- **How far should a hard link or an access control list be doubted?** The survey doesn't look for a file's other names, or read what a list says. So a hard-linked file whose mode needs no group is always reported, even if the other name is only in a backup. Otherwise a way around a folder counts only if the file's mode is loose, or most other stores have no such way.
 
 ## Rules that must always hold
 1. Applying the policy gives every entry exactly the group and mode that it was seen with.
@@ -26,6 +26,7 @@
 - A different group counts as an exposure, even if it has fewer members.
 - A mode is loose if it lacks a protection that most other stores' modes have, or if it needs no group and most other stores' modes aren't as open. If the file has a hard link, a mode that needs no group is always loose.
 - A loose file is said to be behind the nearest folder that, with those below it, makes up for all that its mode lacks. A folder whose access control list may let more people in doesn't count. If the file needs such a folder, it's perhaps reachable, and a folder with a list is named.
+- A document is also perhaps reachable if it would be reachable were every hard link and list, at every store, to let people in.
 - Removing a document and seeing its name are judged by the folder that it's directly in. A folder without documents is never an exposed place, though it can have a rule.
 - Documents make one place if they're in the same section and the same matched folder, or outside the stores the same folder, and are exposed in the same ways. Closed folders that let the same people in count as the same.
 - A path that has a space, a quote, a backslash or an unprintable byte is printed in quotes, with escapes.

@@ -51,7 +51,7 @@ Two files have the same loose mode, but only one can be reached. If your group i
 Four kinds of access are compared: reading a document, changing it, removing or replacing it, and seeing its name. When there's cause, the report also has:
 - UNKNOWN: branches that couldn't be read. No rule covers them.
 - OPEN TO ANYONE: documents that need no group, though they don't stand out from their peers.
-- PERHAPS REACHABLE: loose files whose closed folder may be bypassed, by a hard link or an access control list.
+- PERHAPS REACHABLE: files that depend on a closed folder which may be bypassed, by a hard link or an access control list.
 - ACCESS CONTROL LISTS: branches whose folders have POSIX lists, where modes don't tell the whole story.
 
 The survey judges by groups and modes, for accounts other than root and the owners. It doesn't see a file's own access control list, NFSv4 or Samba rights, a share or a mount that leads straight into a closed folder, or who is in a group. NOTES.md has the rules for matching and comparing branches.

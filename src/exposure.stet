@@ -1,5 +1,5 @@
 // Finds the documents that are more exposed than their peers.
-import ./access { Audience, Routes, Way, audience_by_mode, can_get_to, has_right, permits }
+import ./access { Audience, Right, Routes, Way, audience_by_mode, can_get_to, has_right, permits }
 import ./drive { Drive, Entry, Group, is_below }
 import ./matching { Matches, Placement }
 import ./norms { Protection, find_norms }
@@ -18,8 +18,9 @@ pub data Finding { way: Way, verdict: Verdict, audience: Audience }
 // A mode that lets anyone in counts as loose, unless most other stores have such modes too.
 const least_by_mode: List<Protection> = [:some_group]
 
-// What most other stores do, both in effect and by the mode alone.
-type Norm { real: [Protection], by_mode: [Protection], own_group: Group? }
+// What most other stores do: in effect, if every list and hard link let people in, and by the mode
+// alone.
+type Norm { real: [Protection], possible: [Protection], by_mode: [Protection], own_group: Group? }
 
 // Whether an account in these groups has this way to a document.
 spec fn can(entries: [Entry], groups: [Group], way: Way, document: Int) -> Bool {
@@ -61,6 +62,14 @@ spec fn may_get_down(drive: Drive, groups: [Group], top: Size, index: Int) -> Bo
       has_live_acl(drive, folder) or permits(drive.entries[folder], groups, :enter)
     }
   }
+}
+
+// Whether an account would have a right on an entry, if every list and every hard link led it
+// there.
+spec fn may_have(drive: Drive, groups: [Group], index: Int, right: Right) -> Bool {
+  drive.entries.get(index) is some(entry)
+    and permits(entry, groups, right)
+    and (entry.has_other_names or may_get_down(drive, groups, 0, index))
 }
 
 // Whether what a finding says is in the way, or may lead around it, is really there.
@@ -164,6 +173,10 @@ pub fn find_exposures(drive: Drive, matches: Matches) -> List<List<Finding>> {
       routes.audience(drive, way.subject(drive, each.document), way.right)
     })
 
+    possible = find_norms(matches, [], each => {
+      possible_audience(drive, way.subject(drive, each.document), way.right)
+    })
+
     by_mode = find_norms(matches, least_by_mode, each => {
       audience_by_mode(drive.entries[way.subject(drive, each.document)], way.right)
     })
@@ -180,9 +193,9 @@ pub fn find_exposures(drive: Drive, matches: Matches) -> List<List<Finding>> {
       if entry.kind != :file { continue }
       norm = if part_of[index] is some(part) {
         own_group = matches.stores[matches.parts[part].store].own_group
-        Norm { real: real[part], by_mode: by_mode[part], own_group }
+        Norm { real: real[part], possible: possible[part], by_mode: by_mode[part], own_group }
       } else {
-        Norm { real: [], by_mode: least_by_mode, own_group: none }
+        Norm { real: [], possible: [], by_mode: least_by_mode, own_group: none }
       }
 
       if judge(drive, routes, index, way, norm) is some(finding) { findings[index].push(finding) }
@@ -228,6 +241,15 @@ fn judge(drive: Drive, routes: Routes, document: Size, way: Way, norm: Norm) -> 
     }
   }
 
+  // Either way, no hard link or list could let in an account that most other stores are sure to
+  // shut out.
+  claim every groups: List<Group> {
+    subject = subject_of(drive.entries, way, document)
+    if result?.verdict is none | some(:behind(_)) and may_have(drive, groups, subject, way.right) {
+      is_within(norm.possible, groups, norm.own_group)
+    }
+  }
+
   subject = way.subject(drive, document)
   real = routes.audience(drive, subject, way.right)
   if first_lacking(norm.real, real, norm.own_group) is some(lacks) {
@@ -242,19 +264,48 @@ fn judge(drive: Drive, routes: Routes, document: Size, way: Way, norm: Norm) -> 
     return Finding { way, verdict: :unsure(:other_names), audience: by_mode }
   }
 
-  if first_lacking(norm.by_mode, by_mode, norm.own_group) is none { return none }
-  folder = closing_folder(drive, subject, by_mode, norm, heeds_acls: false)
+  // A mode that's just like its peers' may still depend on folders, as theirs do.
+  if judge_folders(drive, subject, by_mode, norm.possible, norm.own_group) is some(:unsure(doubt)) {
+    return Finding { way, verdict: :unsure(doubt), audience: by_mode }
+  }
+
+  verdict = try judge_folders(drive, subject, by_mode, norm.by_mode, norm.own_group)
+  Finding { way, verdict, audience: by_mode }
+}
+
+// Returns how sure it is that an entry's folders keep it within some limits, or none if its mode
+// does that alone. Its real audience has to be within them.
+fn judge_folders(
+  drive: Drive,
+  subject: Size,
+  by_mode: Audience,
+  limits: [Protection],
+  own_group: Group?,
+) -> Verdict? {
+  if first_lacking(limits, by_mode, own_group) is none { return none }
+  folder = closing_folder(drive, subject, by_mode, limits, own_group, heeds_acls: false)
     else panic("it isn't public and meets the real norm, so the folders give what its mode lacks")
 
-  verdict: Verdict = if drive.entries[subject].has_other_names {
+  if drive.entries[subject].has_other_names {
     :unsure(:other_names)
-  } else if closing_folder(drive, subject, by_mode, norm, heeds_acls: true) is some(sure) {
+  } else if closing_folder(drive, subject, by_mode, limits, own_group, heeds_acls: true)
+      is some(sure) {
     :behind(sure)
   } else {
     :unsure(:acl(highest_acl(drive, subject, folder) else panic("only a list made the difference")))
   }
+}
 
-  Finding { way, verdict, audience: by_mode }
+// Returns who would have a right on an entry, if every list and every hard link led them there.
+fn possible_audience(drive: Drive, subject: Size, right: Right) -> Audience {
+  var at = subject, audience = audience_by_mode(drive.entries[subject], right)
+  if drive.entries[subject].has_other_names { return audience }
+  while drive.entries[at].parent is some(parent) {
+    at = parent
+    if not may_admit_others(drive, at) { audience = audience.narrowed(drive.entries[at], :enter) }
+  }
+
+  audience
 }
 
 // With an access control list, a mode's group bits are the most that the list may grant to anyone.
@@ -266,16 +317,17 @@ fn first_lacking(norm: [Protection], audience: Audience, own_group: Group?) -> P
   norm.first_where(protection => not protection.is_kept_by(audience, own_group))
 }
 
-// Returns the nearest folder above an entry at which its audience comes within the norm for modes.
+// Returns the nearest folder above an entry at which its audience comes within some limits.
 // With `heeds_acls`, a folder that may admit more people than its mode says is taken to be open.
 fn closing_folder(
   drive: Drive,
   subject: Size,
   by_mode: Audience,
-  norm: Norm,
+  limits: [Protection],
+  own_group: Group?,
   heeds_acls: Bool,
 ) -> Size? {
-  proved require first_lacking(norm.by_mode, by_mode, norm.own_group) is not none
+  proved require first_lacking(limits, by_mode, own_group) is not none
   claim if result is some(folder) {
     is_below(drive.entries, subject, folder)
       and turns_away(drive.entries[folder], by_mode)
@@ -290,7 +342,7 @@ fn closing_folder(
         can_get_to(drive.entries, groups, subject)
       }
 
-      if gets_in { is_within(norm.by_mode, groups, norm.own_group) }
+      if gets_in { is_within(limits, groups, own_group) }
     }
   }
 
@@ -300,8 +352,7 @@ fn closing_folder(
       is_below(drive.entries, subject, folder) == is_below(drive.entries, at, folder)
     }
 
-    invariant not audience.is_nobody
-      and not is_within(norm.by_mode, audience.inside, norm.own_group)
+    invariant not audience.is_nobody and not is_within(limits, audience.inside, own_group)
     invariant every groups: List<Group> {
       if audience.admits(groups) { by_mode.admits(groups) }
     }
@@ -323,7 +374,7 @@ fn closing_folder(
     spec intruder = audience.inside
     prove by_mode.admits(intruder) and audience.admits(intruder)
     audience = audience.narrowed(drive.entries[at], :enter)
-    if first_lacking(norm.by_mode, audience, norm.own_group) is none {
+    if first_lacking(limits, audience, own_group) is none {
       prove not permits(drive.entries[at], intruder, :enter)
       return at
     }

@@ -4,7 +4,7 @@ import ./access { Way }
 import ./drive { Drive }
 import ./kernel_model {
   Account, folders_above, folders_in_the_way, let_in_by_mode, let_through, may_be_open,
-  really_let_in,
+  possibly_let_in, really_let_in,
 }
 import ./norms { Protection }
 
@@ -139,9 +139,15 @@ pub fn expected_verdict(drive: Drive, all: [Located], document: Size, way: Way) 
   if not lacks.is_empty() { return :reachable(lacks) }
   if real.has([]) { return :public }
 
+  is_linked = way is :read | :change and drive.entries[document].has_other_names
+  possible = possibly_let_in(drive, way, document)
+  sure_votes = peers_votes(drive, all, document, peer => possibly_let_in(drive, way, peer))
+  if not most_have(sure_votes).all(protection => keeps_to(possible, protection, own)) {
+    return if is_linked { :linked } else { :acl }
+  }
+
   by_mode = let_in_by_mode(drive, way, document)
   mode_votes = peers_votes(drive, all, document, peer => let_in_by_mode(drive, way, peer))
-  is_linked = way is :read | :change and drive.entries[document].has_other_names
   are_most_open = mode_votes.count(each => each == []) * 2 > mode_votes.size
   var needed = most_have(mode_votes)
   if is_linked or not are_most_open { needed.push(:some_group) }

@@ -192,3 +192,10 @@ test "a way around the folder that a file relies on is a doubt, even if its peer
   expect named_under(report, "PERHAPS REACHABLE") == ["c/cy"]
   expect report.outcome == :exposed
 }
+
+test "a way around that every store has makes none of them stand out" {
+  paths: List<Text> = ["a/ann", "b/bo", "c/cy"]
+  backed_up = paths.map(path => "{path} 640 2 linked")
+  with_lists = paths.flat_map(path => ["{path} 644 1", "{path[..2]} 750 1 acl"])
+  expect report_of(drive_with_files(paths, each(backed_up, with_lists))).outcome == :clear
+}
