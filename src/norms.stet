@@ -81,6 +81,16 @@ fn Tally.drop_minorities(edit self) {
   @counts.retain((protection, count) => protection is :owner_only | :some_group or count >= needed)
 }
 
+// Forgets `group_or_own` unless a group is one store's own and others use it too, since a stronger
+// protection then has all of its votes. Otherwise it could be in a norm once for every store.
+fn Tally.drop_implied(edit self) {
+  all = copy self
+  @counts.retain((protection, count) => {
+    :group_or_own(group) = protection else return true
+    0 < all.count(:group(group)) < count
+  })
+}
+
 // Returns what more than half of the voters have, strongest first, leaving out one vote if given.
 fn Tally.majority(self, without: [Protection]? = none) -> List<Protection> {
   voters = if without is none { @voters } else { @voters - 1 }
@@ -116,7 +126,11 @@ pub fn find_norms(
   votes = store_votes(matches, audience_of)
   var tallies = List.filled(matches.branch_count, Tally {})
   for index, part in matches.parts { tallies[part.branch].add(votes[index]) }
-  for edit tally in tallies { tally.drop_minorities() }
+  for edit tally in tallies {
+    tally.drop_implied()
+    tally.drop_minorities()
+  }
+
   List.filled_by(votes.size, index => {
     tally = tallies[matches.parts[index].branch]
     norm = tally.majority(without: votes[index])

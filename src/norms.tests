@@ -11,10 +11,8 @@ fn norm_of(paths: [Text], changes: [Text] = []) -> List<Protection> {
   norms[matches.placements[0].part]
 }
 
-const only_group_1: List<Protection> = [:group(1), :group_or_own(1), :some_group]
-
 test "the norm is what the other stores do" {
-  expect norm_of(["a/1", "b/2", "c/3"]) == only_group_1
+  expect norm_of(["a/1", "b/2", "c/3"]) == [:group(1), :some_group]
   expect norm_of(["a/1", "b/2"], ["b/2 600 1"]) == [:owner_only]
   expect norm_of(["a/1", "b/2"], ["a/1 600 1", "b/ 755 1", "b/2 644 1"]) == []
 }
@@ -26,12 +24,12 @@ test "half of the peers aren't enough" {
 }
 
 test "a closed store counts toward any weaker protection" {
-  expect norm_of(["a/1", "b/2", "c/3"], ["b/2 600 1"]) == only_group_1
+  expect norm_of(["a/1", "b/2", "c/3"], ["b/2 600 1"]) == [:group(1), :some_group]
 }
 
 test "a big store has one vote" {
   changes: List<Text> = ["b/ 755 1", "b/2 644 1", "b/3 644 1", "b/4 644 1"]
-  expect norm_of(["a/1", "b/2", "b/3", "b/4", "c/5", "d/6"], changes) == only_group_1
+  expect norm_of(["a/1", "b/2", "b/3", "b/4", "c/5", "d/6"], changes) == [:group(1), :some_group]
 }
 
 test "stores that each use their own group agree" {
@@ -39,9 +37,19 @@ test "stores that each use their own group agree" {
   expect norm_of(["a/1", "b/2", "c/3"], changes) == [:store_group, :some_group]
 }
 
+test "the norm doesn't grow with the stores, if half are closed and the rest have their own groups" {
+  paths = List.filled_by(41, store => "s{store}/cv{store}")
+  changes = List.filled_by(41, store => store).flat_map(store => {
+    ["s{store}/ {if store % 2 == 1 { 700 } else { 750 }} {store}", "{paths[store]} 640 {store}"]
+  })
+
+  expect norm_of(paths, changes) == [:store_group, :some_group]
+}
+
 test "a stricter branch further down counts only where a peer has nothing else" {
   changes: List<Text> = ["b/offers/ 700 1"]
-  expect norm_of(["a/1", "a/offers/2", "b/3", "b/offers/4", "b/offers/5"], changes) == only_group_1
+  expect norm_of(["a/1", "a/offers/2", "b/3", "b/offers/4", "b/offers/5"], changes)
+    == [:group(1), :some_group]
   expect norm_of(["a/1", "a/offers/2", "b/offers/4"], changes) == [:owner_only]
 }
 
@@ -49,8 +57,8 @@ type Kept = closed | first | second | open
 
 table vote_of(kept: Kept) -> List<Protection> {
   :closed => [:owner_only]
-  :first  => only_group_1
-  :second => [:group(2), :group_or_own(2), :some_group]
+  :first  => [:group(1), :some_group]
+  :second => [:group(2), :some_group]
   :open   => []
 }
 
