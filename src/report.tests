@@ -199,3 +199,13 @@ test "a way around that every store has makes none of them stand out" {
   with_lists = paths.flat_map(path => ["{path} 644 1", "{path[..2]} 750 1 acl"])
   expect report_of(drive_with_files(paths, each(backed_up, with_lists))).outcome == :clear
 }
+
+test "someone who applied to two stores is compared with all the applicants" {
+  paths = List.filled_by(10, store => "s{store}/25/cv{store}")
+  twice: List<Text> = ["s0/25/smith", "s1/25/smith"]
+  both_loose = report_of(drive_with_files(paths + twice, twice.map(path => "{path} 660 1")))
+  expect named_under(both_loose, "REACHABLE") == twice
+
+  one_tight = report_of(drive_with_files(paths + twice, ["s0/25/smith 600 1"]))
+  expect one_tight.outcome == :clear
+}
