@@ -1,7 +1,8 @@
 // What the personnel office relies on, whatever the rules for matching and voting are.
+import random
 import ./access { Way }
 import ./draws { draw_chain }
-import ./drive { Drive }
+import ./drive { Drive, Entry }
 import ./exposure
 import ./kernel_model { Account, folders_above, possibly_let_in, really_let_in }
 import ./matching
@@ -59,4 +60,26 @@ test "one that a list or a link may open to them is neither left out nor called 
       expect findings[document].any(each => each.way == way and each.verdict is not :behind(_))
     }
   }
+}
+
+fn renamed(drive: Drive, documents: [Size], name: Str) -> Drive {
+  var changed = Drive.new()
+  for index, entry in drive.entries {
+    _ = changed.add(Entry { ..entry, name: if documents.has(index) { name } else { entry.name } })
+  }
+
+  changed.acl_folders = drive.acl_folders
+  changed
+}
+
+test "it changes nothing if an applicant's name turns up at half of the other stores, or fewer" (
+  seed: u64,
+) {
+  drive = draw_chain(seed)
+  stores = documents_by_store(drive).values()
+  var rng = random.new(seed)
+  namesakes = rng.sample(stores, 1 + rng.between(1, (stores.size - 1) / 2)).map(all => all[0])
+  twin = renamed(drive, namesakes, "smith")
+  expect exposure.find_exposures(twin, matching.match_stores(twin, 1))
+    == exposure.find_exposures(drive, matching.match_stores(drive, 1))
 }
