@@ -18,8 +18,9 @@
 - A symbolic link isn't followed, unless it's DRIVE itself. Its group is in the policy, and its mode isn't, since Linux ignores that. Pipes, sockets and devices count as files. Disks that are mounted in the drive are surveyed too.
 - If several policies are as short, a folder keeps the file mode that it inherits if it can, and otherwise takes the tightest, so that the looser files are the exceptions.
 - An unreadable folder's own group and mode can be seen, so it may get a rule for those. A name that vanishes before it's examined is left out.
-- Branches match by their path below the store, whatever their case, spaces, hyphens and underscores. A file's name can match too.
-- A branch is matched if at least two stores have documents in it, and at least a tenth of those that have documents in the branch above, which has to be matched too. Otherwise its documents are compared as part of the branch above.
+- Branches match by their path below the store, whatever their case, spaces, hyphens and underscores.
+- A folder is matched if at least two stores have documents in it, and at least a tenth of those that have documents in the branch above, which has to be matched too. Otherwise its documents are compared as part of the branch above.
+- A file is a branch of its own if more than half of the other stores in the branch above have a file of that name.
 - A store's vote in a branch is the protection that more than half of its documents there have. Deeper matched branches count only if it has no other documents there, and then each brings the documents that it votes by.
 - A document is reachable if it lacks a protection that more than half of the other stores vote for: being for its owner only, for a certain group, or for some group.
 - A group is a store's own if that store's folder has it and no other store's does. Stores that each use their own group count as alike. Such a store can also help to make a majority for its group by name. If that majority depends on it, a document passes by needing either that group or its own store's.

@@ -1,6 +1,6 @@
 // Matches branches across stores, by their paths below each store's folder.
 import unicode
-import ./drive { Drive, Group }
+import ./drive { Drive, Group, Kind }
 
 // `own_group` is the group of the store's folder, if no other store's folder has it.
 pub data Store { folder: Size, own_group: Group? }
@@ -24,7 +24,7 @@ pub fn Matches.compared_count(self) -> Int {
 }
 
 // A path below the stores' folders, and the number of stores that have documents there.
-type Branch { parent: Size?, store_count: Int = 0 }
+type Branch { parent: Size?, kind: Kind, store_count: Int = 0 }
 
 // Where an entry is.
 type Spot { store: Size, branch: Size }
@@ -61,11 +61,14 @@ pub fn match_stores(drive: Drive, store_depth: Int) -> Matches {
   Matches { stores, branch_count: branches.size, parts, placements }
 }
 
-// A name that few stores have, such as an applicant's, is taken for a coincidence.
+// A name that few stores have, such as an applicant's, is taken for a coincidence. A file's has to
+// be at most of the other stores, as a form's is, or two applications could excuse each other.
 fn is_matched(branches: [Branch], index: Size) -> Bool {
   parent = branches[index].parent else return true
   count = branches[index].store_count
-  count >= 2 and count * 10 >= branches[parent].store_count
+  above = branches[parent].store_count
+  if branches[index].kind == :file { return (count - 1) * 2 > above - 1 }
+  count >= 2 and count * 10 >= above
 }
 
 fn find_stores(drive: Drive, store_depth: Int) -> List<Store> {
@@ -87,17 +90,21 @@ fn find_stores(drive: Drive, store_depth: Int) -> List<Store> {
 // Returns the branches, and a spot for each entry in a store that is a document or holds one.
 fn find_branches(drive: Drive, stores: [Store]) -> (List<Branch>, List<Spot?>) {
   has_documents = find_documents(drive)
-  var branches: List<Branch> = [Branch { parent: none }]
+  var branches: List<Branch> = [Branch { parent: none, kind: :folder }]
   var spots = List.filled<Spot?>(drive.entries.size, none)
   for store, Store { folder, .. } in stores {
     if has_documents[folder] { spots[folder] = Spot { store, branch: 0 } }
   }
 
-  var by_name = Map<(Size, Text), Size>(), seen = Set<Spot>()
+  var by_name = Map<(Size, Kind, Text), Size>(), seen = Set<Spot>()
   for index, entry in drive.entries {
     if has_documents[index] and entry.parent is some(parent) and spots[parent] is some(above) {
-      branch = by_name.get_or_insert((above.branch, name_key(entry.name)), branches.size)
-      if branch == branches.size { branches.push(Branch { parent: above.branch }) }
+      key = (above.branch, entry.kind, name_key(entry.name))
+      branch = by_name.get_or_insert(key, branches.size)
+      if branch == branches.size {
+        branches.push(Branch { parent: above.branch, kind: entry.kind })
+      }
+
       spots[index] = Spot { store: above.store, branch }
     }
 

@@ -35,6 +35,12 @@ test "a file that the stores share a name for is a branch of its own" {
     == ["n/25/ann s/25/bo", "n/25/poster s/25/poster"]
 }
 
+test "a file's name matches only if most of the other stores have it, and never a folder's" {
+  expect peer_sets(["a/form", "b/form", "c/form", "d/di"]) == ["a/form b/form c/form", "d/di"]
+  expect peer_sets(["a/smith", "b/smith", "c/cy"]) == ["a/smith b/smith c/cy"]
+  expect peer_sets(["a/smith", "a/ann", "b/smith/cv"]) == ["a/smith a/ann b/smith/cv"]
+}
+
 test "a name that under a tenth of the stores have is a coincidence" {
   smiths: List<Text> = ["s0/smith/cv", "s1/smith/cv"]
   expect peer_sets(smiths + List.filled_by(20, n => "s{n}/cv{n}")).size == 2

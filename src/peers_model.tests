@@ -8,7 +8,7 @@ import ./kernel_model {
 }
 import ./norms { Protection }
 
-// `branch` has the names on the way down from the store's folder.
+// `branch` has the names on the way down from the store's folder. A folder's ends in a slash.
 pub data Located { document: Size, store: Size, branch: List<Text> }
 
 // Returns each document that's in a store, with the branch that it's compared in.
@@ -17,7 +17,10 @@ pub fn locate(drive: Drive, store_depth: Int) -> List<Located> {
   for document, entry in drive.entries {
     way_down = folders_above(drive, document).reversed() + [document]
     if entry.kind == :file and way_down.size > store_depth + 1 {
-      branch = way_down[store_depth + 1..].map(index => spelling(drive.entries[index].name))
+      branch = way_down[store_depth + 1..].map(index => {
+        spelling(drive.entries[index].name) + if index == document { "" } else { "/" }
+      })
+
       all.push(Located { document, store: way_down[store_depth], branch })
     }
   }
@@ -41,7 +44,12 @@ fn spelling(name: Str) -> Text {
 
 fn is_matched(all: [Located], branch: [Text]) -> Bool {
   here = stores_in(all, branch).size
-  here >= 2 and F64(here) >= F64(stores_in(all, branch[..branch.size - 1]).size) / 10.0
+  above = stores_in(all, branch[..branch.size - 1]).size
+  if branch[branch.size - 1].ends_with("/") {
+    here >= 2 and F64(here) >= F64(above) / 10.0
+  } else {
+    F64(here - 1) > F64(above - 1) / 2.0
+  }
 }
 
 fn is_in(located: Located, branch: [Text]) -> Bool {
