@@ -78,7 +78,7 @@ fn begin_visit(edit drive: Drive, index: Size, take folder: io.Folder) -> Visit 
   Visit { index, folder, remaining }
 }
 
-// A file's list can't be asked for without opening it, so only folders' are.
+// The library can't ask for a file's list without opening it, so only folders' are asked for.
 fn may_have_acl(folder: io.Folder) -> Bool {
   names = file_details.attributes(folder) catch e { return e.reason != :unsupported }
   names.any(name => name.starts_with("system.posix_acl_"))
